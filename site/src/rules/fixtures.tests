@@ -1,0 +1,29 @@
+// Products with round figures, so that the tests' answers can be worked out by hand.
+import ./electrics { Conditions }
+import ./products { Input, Inverter, Kit, Panel }
+
+// In `frosty`, this gives 43 V cold, 28.05 V hot and 12.5 A.
+pub const panel = Panel {
+  name: "Plain 400",
+  watts: 400,
+  voc: 40,
+  vmp: 33,
+  isc: 10,
+  voc_coefficient: -0.25,
+  vmp_coefficient: -0.3,
+  max_volts: 1000,
+  length: 1700,
+  width: 1000,
+}
+
+// This takes strings of 4 to 13 of those panels: two on its first input, and one on its second.
+pub const inverter = Inverter {
+  name: "Plain 5K",
+  watts: 5000,
+  min_volts: 100,
+  max_volts: 600,
+  inputs: [Input { max_amps: 25, sockets: 2 }, Input { max_amps: 20, sockets: 1 }],
+}
+
+pub const kit = Kit { panel, inverter }
+pub const frosty = Conditions { coldest: -5, hottest: 75, max_volts: 1000, current_factor: 1.25 }
