@@ -1,6 +1,8 @@
 // Products with round figures, so that the tests' answers can be worked out by hand.
+import ./design { Design, FaceId, PanelString }
 import ./electrics { Conditions }
-import ./products { Input, Inverter, Kit, Panel }
+import ./products { Hundredths, Input, Inverter, Kit, Panel }
+import ./roof { Face }
 
 // In `frosty`, this gives 43 V cold, 28.05 V hot and 12.5 A.
 pub const panel = Panel {
@@ -27,3 +29,19 @@ pub const inverter = Inverter {
 
 pub const kit = Kit { panel, inverter }
 pub const frosty = Conditions { coldest: -5, hottest: 75, max_volts: 1000, current_factor: 1.25 }
+
+// Builds a design whose faces are numbered from 1, and each hold one row of so many panels. A
+// string is written as (face, input, panels).
+pub fn design_of(rooms: [Int], strings: [(Int, Int, Int)]) -> Design {
+  var built = Design { conditions: frosty }
+  for i, room in rooms {
+    width = Hundredths.units(room * 102 + 10)
+    built.faces[FaceId(i + 1)] = Face { name: "Face {i + 1}", width, slope: 1.8 }
+  }
+
+  for i, (face, input, panels) in strings {
+    built.strings[i + 1] = PanelString { face: FaceId(face), input, panels }
+  }
+
+  built
+}

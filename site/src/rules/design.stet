@@ -1,0 +1,116 @@
+// A job's roof faces and strings, and the check that each string has to pass.
+import ./electrics { Conditions, ExactAmps, ExactVolts }
+import ./products { Kit }
+import ./roof { Face }
+
+pub const max_length = 99
+
+pub type FaceId = distinct Int
+pub type Length = Int where 1 <= it <= max_length, "Enter from 1 to 99 panels."
+pub type InputIndex = Int where 0 <= it < products.max_inputs
+
+// A chain of panels that's wired to one input. It has a single face, so it can't span two.
+pub data PanelString { face: FaceId, input: InputIndex, panels: Length }
+
+pub data Design {
+  conditions: Conditions,
+  faces: Map<FaceId, Face> = Map(),
+  // Each string is under the number on its label.
+  strings: Map<Int, PanelString> = Map(),
+}
+
+pub type Fault =
+  | over_voltage
+  | under_voltage
+  | over_current
+  | no_such_input
+  | too_few_sockets
+  | mismatched_parallel
+  | no_room
+
+pub fn Design.panel_count(self) -> Int { @strings.values().sum(string => string.panels) }
+
+pub fn Design.panels_on(self, face: FaceId) -> Int {
+  @strings.values().sum(string => if string.face == face { string.panels } else { 0 })
+}
+
+pub fn Design.strings_on(self, input: InputIndex) -> Int {
+  @strings.count((_, string) => string.input == input)
+}
+
+pub fn Design.cold_volts(self, kit: Kit, string: PanelString) -> ExactVolts {
+  electrics.cold_volts(kit.panel, @conditions) * string.panels
+}
+
+pub fn Design.hot_volts(self, kit: Kit, string: PanelString) -> ExactVolts {
+  electrics.hot_volts(kit.panel, @conditions) * string.panels
+}
+
+// Strings in parallel add their currents.
+pub fn Design.input_amps(self, kit: Kit, input: InputIndex) -> ExactAmps {
+  electrics.string_amps(kit.panel, @conditions) * @strings_on(input)
+}
+
+fn Design.has_room(self, kit: Kit, id: FaceId) -> Bool {
+  @faces.get(id) is some(face) and @panels_on(id) <= face.room(kit.panel)
+}
+
+// One tracker holds its strings at one voltage, so they need the same length and the same sun.
+fn Design.matches_parallel(self, string: PanelString) -> Bool {
+  @strings.all((_, other) => other.input != string.input or other == string)
+}
+
+// Everything that's wrong with a string. It passes if there's nothing.
+pub fn Design.faults(self, kit: Kit, string: PanelString) -> List<Fault> {
+  claim result.has(:over_voltage) == electrics.exceeds_any_limit(string.panels, kit, @conditions)
+  claim result.has(:under_voltage) == electrics.sags_when_hot(string.panels, kit, @conditions)
+
+  var faults = List<Fault>()
+  limit = ExactVolts(electrics.volt_limit(kit, @conditions))
+  if @cold_volts(kit, string) > limit { faults.push(:over_voltage) }
+  if @hot_volts(kit, string) < ExactVolts(kit.inverter.min_volts) { faults.push(:under_voltage) }
+
+  if kit.inverter.inputs.get(string.input) is some(input) {
+    max_amps = ExactAmps.units(input.max_amps.units * 100)
+    if @input_amps(kit, string.input) > max_amps { faults.push(:over_current) }
+    if @strings_on(string.input) > input.sockets { faults.push(:too_few_sockets) }
+  } else {
+    faults.push(:no_such_input)
+  }
+
+  if not @matches_parallel(string) { faults.push(:mismatched_parallel) }
+  if not @has_room(kit, string.face) { faults.push(:no_room) }
+  faults
+}
+
+pub fn Design.passes(self, kit: Kit, string: PanelString) -> Bool {
+  claim if result { @is_safe(kit, string) }
+
+  // Whatever temperature was entered, the datasheet's own voltages can't add up past the
+  // inverter's.
+  claim if result {
+    string.panels * kit.panel.voc.units <= kit.inverter.max_volts * 100
+  }
+
+  @faults(kit, string).is_empty()
+}
+
+// A design with no strings hasn't passed anything.
+pub fn Design.all_pass(self, kit: Kit) -> Bool {
+  claim if result {
+    every _, string in @strings { @is_safe(kit, string) }
+  }
+
+  not @strings.is_empty() and @strings.all((_, string) => @passes(kit, string))
+}
+
+// What a pass promises: the string is within every voltage limit when cold, its input can take the
+// current, and all of its panels fit on its own face beside the others there.
+pub spec fn Design.is_safe(self, kit: Kit, string: PanelString) -> Bool {
+  amps = @strings_on(string.input) * (kit.panel.isc.units * @conditions.current_factor.units)
+  not electrics.exceeds_any_limit(string.panels, kit, @conditions)
+    and kit.inverter.inputs.get(string.input) is some(input)
+    and amps <= input.max_amps.units * 100
+    and @faces.get(string.face) is some(face)
+    and @panels_on(string.face) <= face.room(kit.panel)
+}
