@@ -1,0 +1,49 @@
+// Decides whether a job's design survives a change of product.
+import ./design { Design }
+import ./electrics
+import ./planner
+import ./products { Kit }
+
+// How many panels a job may gain or lose, and still be the job that was quoted.
+pub type Leeway = Int where 0 <= it <= 5
+
+pub type Verdict = fine | restring(Design) | unworkable(Obstacle)
+
+pub type Obstacle =
+  | no_length(shortest: Int, longest: Int)
+  | too_much_current
+  | no_room(shortest: Int)
+  | too_far(nearest: Int)
+
+// `kit` has the new products.
+pub fn judge(design: Design, kit: Kit, leeway: Leeway) -> Verdict {
+  claim (result is :fine) == design.all_pass(kit)
+  claim if result is :restring(suggested) {
+    suggested.all_pass(kit)
+      and identical(suggested, Design { ..design, strings: suggested.strings })
+      and -leeway <= suggested.panel_count() - design.panel_count() <= leeway
+  }
+
+  if design.all_pass(kit) { return :fine }
+
+  wanted = design.panel_count()
+  suggested = planner.suggest(design, kit, wanted) else return :unworkable(obstacle(design, kit))
+  nearest = suggested.panel_count()
+  if (nearest - wanted).abs() > leeway { return :unworkable(:too_far(nearest)) }
+  :restring(suggested)
+}
+
+// Says why a design has no suggestion at all.
+pub fn obstacle(design: Design, kit: Kit) -> Obstacle {
+  conditions = design.conditions
+  shortest = electrics.shortest_string(kit, conditions)
+  longest = electrics.longest_string(kit, conditions)
+  if shortest > longest { return :no_length(shortest, longest) }
+
+  inputs = kit.inverter.inputs
+  if inputs.all(input => electrics.strings_within_amps(input, kit.panel, conditions) == 0) {
+    return :too_much_current
+  }
+
+  :no_room(shortest)
+}
