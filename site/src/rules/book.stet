@@ -1,0 +1,159 @@
+// The whole job book. Other files can read it, but can change it only through the methods here, and
+// each of those has to keep the claims below.
+import json { Json }
+import time
+import ./design { Design }
+import ./electrics { Conditions }
+import ./job { Customer, CustomerId, Details, Installation, Job, JobNumber, ProductId }
+import ./products { Inverter, Kit, Panel }
+
+const first_conditions = Conditions {
+  coldest: -5,
+  hottest: 75,
+  max_volts: 600,
+  current_factor: 1.25,
+}
+
+pub type Book {
+  pub readonly panels: Map<ProductId, Panel>,
+  pub readonly inverters: Map<ProductId, Inverter>,
+  pub readonly customers: Map<CustomerId, Customer>,
+  pub readonly jobs: Map<JobNumber, Job>,
+  // What a new job starts with.
+  pub readonly usual: Conditions,
+  next_id: Int,
+  next_job: JobNumber,
+}
+  // A new record never takes the place of an old one.
+  claim every id, _ in @panels { Int(id) < @next_id }
+  claim every id, _ in @inverters { Int(id) < @next_id }
+  claim every id, _ in @customers { Int(id) < @next_id }
+  claim every number, _ in @jobs { number < @next_job }
+  // Nothing that a job needs is ever missing.
+  claim every _, job in @jobs { @customers.has(job.details.customer) }
+  claim every _, job in @jobs {
+    job.is_installed() or (@panels.has(job.panel) and @inverters.has(job.inverter))
+  }
+  // Installed jobs keep their product figures, their conditions and their strings.
+  claim every method except [remove_job] { keeps_installed(old self, self) }
+
+pub Book is Json
+
+spec fn keeps_installed(before: Book, after: Book) -> Bool {
+  every number, was in before.jobs {
+    if was.installation is not none {
+      after.jobs.get(number) is some(now)
+        and identical(now.installation, was.installation)
+        and identical(now.design, was.design)
+    }
+  }
+}
+
+pub fn Book.new() -> Book {
+  Book {
+    panels: Map(),
+    inverters: Map(),
+    customers: Map(),
+    jobs: Map(),
+    usual: first_conditions,
+    next_id: 1,
+    next_job: 1,
+  }
+}
+
+// The figures that a job is checked with. A quote follows the product list.
+pub fn Book.kit_for(self, job: Job) -> Kit? {
+  claim if job.installation is some(installed) { identical(result, some(installed.kit)) }
+
+  if job.installation is some(installed) { return installed.kit }
+  Kit { panel: try @panels.get(job.panel), inverter: try @inverters.get(job.inverter) }
+}
+
+pub fn Book.set_usual(edit self, conditions: Conditions) { @usual = conditions }
+
+// This and the next two add a record, unless `id` names one that's there.
+pub fn Book.save_panel(edit self, id: ProductId?, panel: Panel) -> ignorable ProductId {
+  place = if id is some(known) and @panels.has(known) { known } else { ProductId(@new_id()) }
+  @panels[place] = panel
+  place
+}
+
+pub fn Book.save_inverter(edit self, id: ProductId?, inverter: Inverter) -> ignorable ProductId {
+  place = if id is some(known) and @inverters.has(known) { known } else { ProductId(@new_id()) }
+  @inverters[place] = inverter
+  place
+}
+
+pub fn Book.save_customer(edit self, id: CustomerId?, customer: Customer) -> ignorable CustomerId {
+  place = if id is some(known) and @customers.has(known) { known } else { CustomerId(@new_id()) }
+  @customers[place] = customer
+  place
+}
+
+fn Book.new_id(edit self) -> Int {
+  @next_id += 1
+  @next_id - 1
+}
+
+// Does nothing while a quote needs the product.
+pub fn Book.remove_product(edit self, id: ProductId) {
+  if @jobs.any((_, job) => job.awaits(id)) { return }
+  @panels.swap_remove(id)
+  @inverters.swap_remove(id)
+}
+
+// Does nothing while the customer has a job.
+pub fn Book.remove_customer(edit self, id: CustomerId) {
+  if @jobs.any((_, job) => job.details.customer == id) { return }
+  @customers.swap_remove(id)
+}
+
+// Adds the job as a quote, unless its customer or one of its products isn't in the book.
+pub fn Book.add_quote(edit self, job: Job) -> JobNumber? {
+  quote = Job { ..job, installation: none }
+  if not @customers.has(quote.details.customer) or @kit_for(quote) is none { return none }
+
+  number = @next_job
+  @jobs[number] = quote
+  @next_job += 1
+  number
+}
+
+pub fn Book.set_details(edit self, number: JobNumber, details: Details) {
+  if not @customers.has(details.customer) { return }
+  if edit @jobs.get(number) is some(job) { job.details = details }
+}
+
+// This and the next two do nothing to a job that's installed.
+pub fn Book.set_design(edit self, number: JobNumber, design: Design) {
+  if edit @jobs.get(number) is some(job) and not job.is_installed() { job.design = design }
+}
+
+pub fn Book.use_product(edit self, number: JobNumber, id: ProductId) {
+  (is_panel, is_inverter) = (@panels.has(id), @inverters.has(id))
+  if edit @jobs.get(number) is some(job) and not job.is_installed() {
+    if is_panel { job.panel = id } else if is_inverter { job.inverter = id }
+  }
+}
+
+pub fn Book.install(edit self, number: JobNumber, day: time.Date) {
+  // The figures that it keeps are the ones that the quote was being checked with.
+  claim if (old @jobs).get(number) is some(was) {
+    @jobs.get(number) is some(now)
+      and now.installation is some(installed)
+      and identical(some(installed.kit), (old self).kit_for(was))
+  }
+
+  job = @jobs.get(number) else return
+  if job.is_installed() { return }
+  kit = @kit_for(job) else panic("a quote's products are always in the book")
+  @jobs[number].installation = Installation { day, kit }
+}
+
+pub fn Book.remove_job(edit self, number: JobNumber) {
+  claim every other, was in old @jobs {
+    other == number or (@jobs.get(other) is some(now) and identical(now, was))
+  }
+
+  @jobs.swap_remove(number)
+}

@@ -1,0 +1,73 @@
+import ./fixtures { design_of }
+
+const day = time.Date.parse("2026-11-20") else panic("this is a date")
+const panel_id = ProductId(1)
+const inverter_id = ProductId(2)
+const customer_id = CustomerId(3)
+
+// The jobs are numbered from 1.
+fn book_with(designs: [Design]) -> Book {
+  var book = Book()
+  book.save_panel(none, fixtures.panel)
+  book.save_inverter(none, fixtures.inverter)
+  book.save_customer(none, Customer { name: "Ada" })
+  details = Details { customer: customer_id, address: "1 High St" }
+  for design in designs {
+    _ = book.add_quote(Job { details, panel: panel_id, inverter: inverter_id, design })
+  }
+
+  book
+}
+
+const thirteen = design_of([20], [(1, 0, 13)])
+
+test "a quote follows a corrected datasheet, and an installed job doesn't" {
+  var book = book_with([thirteen, thirteen])
+  book.install(1, day)
+  book.save_panel(panel_id, Panel { ..fixtures.panel, voc: 50 })
+  book.install(1, day)
+  expect book.kit_for(book.jobs[1]) == fixtures.kit
+  expect book.kit_for(book.jobs[2])?.panel.voc == 50
+}
+
+test "an installed job can't be redesigned" {
+  var book = book_with([thirteen])
+  other = book.save_panel(none, fixtures.panel)
+  book.install(1, day)
+  before = copy book
+  book.set_design(1, design_of([20], []))
+  book.use_product(1, other)
+  expect book == before
+}
+
+test "a product can be removed once no quote needs it" {
+  var book = book_with([thirteen])
+  book.remove_product(panel_id)
+  expect book.panels.size == 1
+
+  book.install(1, day)
+  book.remove_product(panel_id)
+  expect book.panels.is_empty() and book.kit_for(book.jobs[1]) == fixtures.kit
+  expect book.add_quote(copy book.jobs[1]) is none
+}
+
+test "a customer can be removed once they have no jobs" {
+  var book = book_with([thirteen])
+  book.remove_customer(customer_id)
+  expect book.customers.size == 1
+
+  book.remove_job(1)
+  book.remove_customer(customer_id)
+  expect book.customers.is_empty()
+}
+
+test "a saved book reads back, unless it breaks a rule" {
+  var book = book_with([thirteen, thirteen])
+  book.install(1, day)
+  saved = json.encode(book)
+  expect json.try_decode<Book>(saved) == book
+  expect json.try_decode<Book>(saved.replace("-0.250", "0.250")) is none
+  expect json.try_decode<Book>(saved.replace(`"panel":1`, `"panel":9`)) is none
+  expect json.try_decode<Book>(saved.replace(`"next_job":3`, `"next_job":1`)) is none
+  expect json.try_decode<Book>(`{}`) is none
+}
