@@ -124,16 +124,23 @@ pub fn Book.set_details(edit self, number: JobNumber, details: Details) {
   if edit @jobs.get(number) is some(job) { job.details = details }
 }
 
-// This and the next two do nothing to a job that's installed.
-pub fn Book.set_design(edit self, number: JobNumber, design: Design) {
-  if edit @jobs.get(number) is some(job) and not job.is_installed() { job.design = design }
+// Changes a quote's products and design. This and the next two do nothing to an installed job.
+pub fn Book.requote(
+  edit self,
+  number: JobNumber,
+  panel: ProductId,
+  inverter: ProductId,
+  design: Design,
+) {
+  if not @panels.has(panel) or not @inverters.has(inverter) { return }
+  job = @jobs.get(number) else return
+  if not job.is_installed() { @jobs[number] = Job { ..copy job, panel, inverter, design } }
 }
 
-pub fn Book.use_product(edit self, number: JobNumber, id: ProductId) {
-  (is_panel, is_inverter) = (@panels.has(id), @inverters.has(id))
-  if edit @jobs.get(number) is some(job) and not job.is_installed() {
-    if is_panel { job.panel = id } else if is_inverter { job.inverter = id }
-  }
+pub fn Book.redesign(edit self, number: JobNumber, change: fn(edit Design)) {
+  var job = copy (@jobs.get(number) else return)
+  change(edit job.design)
+  @requote(number, job.panel, job.inverter, job.design)
 }
 
 pub fn Book.install(edit self, number: JobNumber, day: time.Date) {

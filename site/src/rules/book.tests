@@ -1,23 +1,4 @@
-import ./fixtures { design_of }
-
-const day = time.Date.parse("2026-11-20") else panic("this is a date")
-const panel_id = ProductId(1)
-const inverter_id = ProductId(2)
-const customer_id = CustomerId(3)
-
-// The jobs are numbered from 1.
-fn book_with(designs: [Design]) -> Book {
-  var book = Book()
-  book.save_panel(none, fixtures.panel)
-  book.save_inverter(none, fixtures.inverter)
-  book.save_customer(none, Customer { name: "Ada" })
-  details = Details { customer: customer_id, address: "1 High St" }
-  for design in designs {
-    _ = book.add_quote(Job { details, panel: panel_id, inverter: inverter_id, design })
-  }
-
-  book
-}
+import ./fixtures { book_with, customer_id, day, design_of, panel_id }
 
 const thirteen = design_of([20], [(1, 0, 13)])
 
@@ -35,8 +16,8 @@ test "an installed job can't be redesigned" {
   other = book.save_panel(none, fixtures.panel)
   book.install(1, day)
   before = copy book
-  book.set_design(1, design_of([20], []))
-  book.use_product(1, other)
+  book.redesign(1, (edit design) => design.conditions.coldest = 0)
+  book.requote(1, other, fixtures.inverter_id, thirteen)
   expect book == before
 }
 

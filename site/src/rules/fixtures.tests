@@ -1,6 +1,9 @@
 // Products with round figures, so that the tests' answers can be worked out by hand.
+import time
+import ./book { Book }
 import ./design { Design, FaceId, PanelString }
 import ./electrics { Conditions }
+import ./job { Customer, CustomerId, Details, Job, ProductId }
 import ./products { Hundredths, Input, Inverter, Kit, Panel }
 import ./roof { Face }
 
@@ -44,4 +47,23 @@ pub fn design_of(rooms: [Int], strings: [(Int, Int, Int)]) -> Design {
   }
 
   built
+}
+
+pub const day = time.Date.parse("2026-11-20") else panic("this is a date")
+pub const panel_id = ProductId(1)
+pub const inverter_id = ProductId(2)
+pub const customer_id = CustomerId(3)
+
+// The jobs are numbered from 1.
+pub fn book_with(designs: [Design]) -> Book {
+  var book = Book()
+  book.save_panel(none, panel)
+  book.save_inverter(none, inverter)
+  book.save_customer(none, Customer { name: "Ada" })
+  details = Details { customer: customer_id, address: "1 High St" }
+  for design in designs {
+    _ = book.add_quote(Job { details, panel: panel_id, inverter: inverter_id, design })
+  }
+
+  book
 }

@@ -1,0 +1,37 @@
+import ./fixtures { book_with, day, design_of, inverter_id, panel_id }
+import ./products { Inverter, Panel }
+
+test "a swap changes the workable quotes, and nothing else" {
+  var book = book_with([
+    design_of([20], [(1, 0, 11)]),
+    design_of([20], [(1, 0, 13)]),
+    design_of([13, 8], [(1, 0, 13), (2, 1, 8)]),
+    design_of([20], [(1, 0, 11)]),
+    design_of([20], []),
+  ])
+  book.install(4, day)
+  to = book.save_panel(none, Panel { ..fixtures.panel, voc: 50 })
+  swap = Swap { from: panel_id, to, leeway: 0 }
+
+  for number in 1..=6 {
+    expect swap.apply(edit book, JobNumber(number)) == (number <= 2)
+  }
+
+  expect book.jobs.values().map(job => job.panel) == [to, to, panel_id, panel_id, panel_id]
+  expect book.jobs[1].design == design_of([20], [(1, 0, 11)])
+  expect book.jobs[2].design == design_of([20], [(1, 0, 7), (1, 1, 6)])
+}
+
+test "an inverter with fewer inputs gets the strings in parallel" {
+  var book = book_with([design_of([20], [(1, 0, 8), (1, 1, 8)])])
+  single = Inverter { ..fixtures.inverter, inputs: [fixtures.inverter.inputs[0]] }
+  to = book.save_inverter(none, single)
+  expect Swap { from: inverter_id, to, leeway: 0 }.apply(edit book, 1)
+  expect book.jobs[1].inverter == to
+  expect book.jobs[1].design == design_of([20], [(1, 0, 8), (1, 0, 8)])
+}
+
+test "a panel can't be swapped for an inverter" {
+  book = book_with([design_of([20], [(1, 0, 8)])])
+  expect Swap { from: panel_id, to: inverter_id, leeway: 0 }.outcome(book, 1) is none
+}
