@@ -1,0 +1,21 @@
+import test_tabs { css, open_tab, wait }
+
+with test_tabs
+
+test "each job is listed with its size, its stage and its check, newest first" {
+  tab = open_tab("/")
+  expect tab.texts(css("tbody tr > :nth-child(4)")) == [
+    "6.65 kW", "6.60 kW", "12.76 kW", "3.96 kW", "10.12 kW", "6.16 kW", "6.60 kW", "6.60 kW",
+    "6.29 kW",
+  ]
+  expect tab.texts(css("tbody tr > :nth-child(5)"))
+    == ["Quoted"] + List<Text>.filled(6, "Awaiting stock") + ["Installed", "Installed"]
+  expect tab.texts(css("tbody .badge")) == ["Fails"] + List<Text>.filled(8, "Passes")
+}
+
+test "a job is found by its address" {
+  tab = open_tab("/")
+  tab.type("Search", "cooma")
+  wait(1s)
+  expect tab.texts(css(".row-link")) == ["Harpreet Singh"]
+}
