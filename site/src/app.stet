@@ -6,6 +6,7 @@ import widgets/toasts
 import widgets/tooltips
 import ./state
 import ./views/job_list
+import ./views/job_sheet
 
 pub view Layout(children: view()) {
   live section = router.segments().first() else "jobs"

@@ -1,5 +1,6 @@
 // How figures and findings are put into words.
-import ./rules/design { Design }
+import ./rules/design { Design, Fault, PanelString }
+import ./rules/electrics { ExactAmps, ExactVolts, Tenths }
 import ./rules/products { Hundredths, Kit }
 
 pub fn kilowatts(watts: Int) -> Hundredths { Hundredths.units((watts + 5) / 10) }
@@ -19,4 +20,70 @@ pub fn standing(design: Design, kit: Kit) -> Standing {
 
   if design.strings.is_empty() { return :unstrung }
   if design.all_pass(kit) { :passing } else { :failing }
+}
+
+// Each figure is rounded toward its limit, so one that fails never looks as if it passes.
+pub fn cold_figure(volts: ExactVolts) -> Tenths {
+  claim 0 <= result.units * 10_000_000 - volts.units < 10_000_000
+
+  Tenths.units(volts.units.ceil_div(10_000_000))
+}
+
+pub fn hot_figure(volts: ExactVolts) -> Tenths {
+  claim 0 <= volts.units - result.units * 10_000_000 < 10_000_000
+
+  Tenths.units(volts.units.floor_div(10_000_000))
+}
+
+pub fn amps_figure(amps: ExactAmps) -> Hundredths {
+  claim 0 <= result.units * 100 - amps.units < 100
+
+  Hundredths.units(amps.units.ceil_div(100))
+}
+
+pub fn panels(count: Int) -> Text { count.with_noun("panel", "panels") }
+
+pub fn input_name(index: Int) -> Text { "Input {["A", "B", "C", "D", "E", "F"][index]}" }
+
+// Names the lowest of the three limits on a string's voltage.
+pub fn limit_name(design: Design, kit: Kit) -> Text {
+  limit = electrics.volt_limit(kit, design.conditions)
+  if limit == kit.inverter.max_volts { return "the inverter's {limit} V limit" }
+  if limit == kit.panel.max_volts { return "the panel's {limit} V limit" }
+  "the site's {limit} V limit"
+}
+
+pub fn lengths_allowed(design: Design, kit: Kit) -> Text {
+  shortest = electrics.shortest_string(kit, design.conditions)
+  longest = electrics.longest_string(kit, design.conditions)
+  if shortest > longest {
+    "None"
+  } else if shortest == longest {
+    "{longest}"
+  } else {
+    "{shortest} to {longest}"
+  }
+}
+
+pub fn explain_fault(fault: Fault, design: Design, kit: Kit, string: PanelString) -> Text {
+  input = input_name(string.input)
+  match fault {
+    :over_voltage => {
+      longest = electrics.longest_string(kit, design.conditions)
+      "On the coldest morning it's over {limit_name(design, kit)}, which allows {panels(longest)}."
+    }
+    :under_voltage => {
+      shortest = electrics.shortest_string(kit, design.conditions)
+      "On the hottest afternoon it's too low for the inverter, which needs {panels(shortest)}."
+    }
+    :over_current => "{input} isn't rated for this much current."
+    :no_such_input => "{input} isn't on the {kit.inverter.name}."
+    :too_few_sockets => "{input} can't take {design.strings_on(string.input)} strings."
+    :mismatched_parallel =>
+      "Strings that share an input need the same length and the same roof face."
+    :no_room => {
+      face = design.faces.get(string.face) else return "Its roof face is missing."
+      "{face.name} has room for {panels(face.room(kit.panel))}, not {design.panels_on(string.face)}."
+    }
+  }
 }

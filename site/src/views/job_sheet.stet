@@ -1,0 +1,56 @@
+// One job's screen: its roof, its strings and the working behind them.
+import ../app { Layout }
+import ../rules/design { Design }
+import ../rules/job { Job, JobNumber }
+import ../rules/products { Kit }
+import ../state
+import ../wording
+import ./string_card { StringCard }
+import ./working { Working }
+
+view JobScreen(id: Int) at "/jobs/{id}" in Layout {
+  <title>"Job {id}"</title>
+  if state.book.jobs.get(JobNumber(id)) is some(job) and state.book.kit_for(job) is some(kit) {
+    <JobSheet number={JobNumber(id)} job={job} kit={kit}/>
+  } else {
+    <div class="empty"><h1>"There's no job {id}"</h1><a href="/">"Back to the jobs"</a></div>
+  }
+}
+
+view JobSheet(number: JobNumber, job: Job, kit: Kit) {
+  <header>
+    <hgroup>
+      <h1>{state.book.customers.get(job.details.customer)?.name else ""}</h1>
+      <p>"Job {number} · {job.details.address}"</p>
+    </hgroup>
+  </header>
+  <Totals design={job.design} kit={kit}/>
+  <div class="job-columns">
+    <div class="stack job-main">
+      <section class="stack">
+        <header class="row"><h2>"Strings"</h2></header>
+        for label, string in job.design.strings key label {
+          <StringCard label={label} string={string} design={job.design} kit={kit}/>
+        }
+      </section>
+    </div>
+    <div class="stack">
+      <Working design={job.design} kit={kit}/>
+    </div>
+  </div>
+}
+
+view Totals(design: Design, kit: Kit) {
+  live standing = wording.standing(design, kit)
+  live percent = (design.panel_count() * kit.panel.watts * 100).ceil_div(kit.inverter.watts)
+
+  <dl class="stats totals">
+    <div><dt>"String check"</dt><dd class={@standing.tone}>{@standing.label}</dd></div>
+    <div>
+      <dt>"Array of {wording.panels(design.panel_count())}"</dt>
+      <dd>"{wording.array_kilowatts(design, kit)} kW"</dd>
+    </div>
+    <div><dt>"Panels allowed in a string"</dt><dd>{wording.lengths_allowed(design, kit)}</dd></div>
+    <div><dt>"Array to inverter"</dt><dd>"{@percent}%"</dd></div>
+  </dl>
+}
