@@ -5,8 +5,25 @@
 :root {
   --radius: 10px;
   --sun: #f0a020;
-  --cold: light-dark(#1768b3, #7cc0ff);
-  --hot: light-dark(#b4500a, #ffad66);
+  --cold: #1768b3;
+  --hot: #b4500a;
+  --sky: #d9ebfa;
+  --horizon: #f3efe4;
+  --glow: #ffe9b0;
+  --roof: #e6e0d4;
+  --gutter: #a89f90;
+}
+
+@media screen and (prefers-color-scheme: dark) {
+  :root {
+    --cold: #7cc0ff;
+    --hot: #ffad66;
+    --sky: #15243a;
+    --horizon: #1f2226;
+    --glow: #4a3a14;
+    --roof: #45423d;
+    --gutter: #5c574f;
+  }
 }
 
 .brand svg { color: var(--sun) }

@@ -5,6 +5,7 @@ import ../rules/job { Job, JobNumber }
 import ../rules/products { Kit }
 import ../state
 import ../wording
+import ./roof_section { RoofSection }
 import ./string_card { StringCard }
 import ./working { Working }
 
@@ -27,6 +28,7 @@ view JobSheet(number: JobNumber, job: Job, kit: Kit) {
   <Totals design={job.design} kit={kit}/>
   <div class="job-columns">
     <div class="stack job-main">
+      <RoofSection job={job} kit={kit}/>
       <section class="stack">
         <header class="row"><h2>"Strings"</h2></header>
         for label, string in job.design.strings key label {

@@ -1,4 +1,4 @@
-.string { break-inside: avoid }
+.string { gap: 0.75rem; break-inside: avoid }
 .string.failing { border-color: var(--destructive) }
 
 h3 { display: flex; align-items: center; gap: 0.5rem }
@@ -22,7 +22,7 @@ h3::before { content: ""; width: 0.85rem; height: 0.85rem; border-radius: 50%; b
   .swing { transition: left 0.2s, width 0.2s }
 }
 
-.figures { display: grid; grid-template-columns: repeat(3, 1fr); gap: 0.75rem; align-items: start }
+.figures { display: grid; grid-template-columns: repeat(3, 1fr); gap: 0.75rem; align-items: start; margin: 0 }
 .figures > div { display: block }
 .figures dt { display: flex; align-items: center; gap: 0.3rem; font-size: 0.8rem; color: var(--muted-foreground) }
 .figures dd { display: flex; flex-wrap: wrap; align-items: baseline; column-gap: 0.5rem; margin: 0 }
