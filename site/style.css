@@ -28,6 +28,9 @@
 
 .brand svg { color: var(--sun) }
 
+@media print { .screen-only { display: none } }
+@media screen { .print-only { display: none } }
+
 .two-lines { display: grid; padding-block: 0.2rem }
 .two-lines small { color: var(--muted-foreground); font-weight: 400 }
 

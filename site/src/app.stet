@@ -19,6 +19,26 @@ pub view Layout(children: view()) {
           <Icon name={icons.house}/>"Jobs"
         </a>
       </nav>
+      <div class="row screen-only">
+        <button
+          class="icon ghost"
+          aria-label="Undo"
+          data-tip="Undo"
+          disabled={not state.can_undo}
+          on.click={state.undo_change()}
+        >
+          <Icon name={icons.undo_2}/>
+        </button>
+        <button
+          class="icon ghost"
+          aria-label="Redo"
+          data-tip="Redo"
+          disabled={not state.can_redo}
+          on.click={state.redo_change()}
+        >
+          <Icon name={icons.redo_2}/>
+        </button>
+      </div>
     </header>
     <main class="flow">children()</main>
     <dialog.ConfirmDialog/>

@@ -2,6 +2,8 @@
 import storage
 import extra/undo
 import ./rules/book { Book }
+import ./rules/design { Design }
+import ./rules/job { JobNumber }
 import ./sample
 
 var history = undo.History<Book>.new(max_steps: 100)
@@ -16,10 +18,17 @@ pub live can_undo = @history.can_undo()
 pub live can_redo = @history.can_redo()
 
 pub fn change<R: Owned>(make_change: pure fn(edit Book) -> R) -> ignorable R {
-  before = copy @book
-  answer = @slot.change(make_change)
+  (before, answer) = @slot.change((edit saved) => {
+    was = copy saved
+    (was, make_change(edit saved))
+  })
+
   if @book != before { @history.record(before) }
   answer
+}
+
+pub fn redesign(number: JobNumber, make_change: pure fn(edit Design)) {
+  change((edit saved) => saved.redesign(number, make_change))
 }
 
 pub fn undo_change() {

@@ -45,6 +45,11 @@ pub fn panels(count: Int) -> Text { count.with_noun("panel", "panels") }
 
 pub fn input_name(index: Int) -> Text { "Input {["A", "B", "C", "D", "E", "F"][index]}" }
 
+pub fn describe_string(design: Design, string: PanelString) -> Text {
+  face = design.faces.get(string.face)?.name else "No face"
+  "{panels(string.panels)} · {face} · {input_name(string.input)}"
+}
+
 // Names the lowest of the three limits on a string's voltage.
 pub fn limit_name(design: Design, kit: Kit) -> Text {
   limit = electrics.volt_limit(kit, design.conditions)

@@ -114,3 +114,25 @@ pub spec fn Design.is_safe(self, kit: Kit, string: PanelString) -> Bool {
     and @faces.get(string.face) is some(face)
     and @panels_on(string.face) <= face.room(kit.panel)
 }
+
+// Adds a string on the face with the most room left and the input with the fewest strings. It's as
+// long as the voltage and the room allow, though it may still need changing before it passes.
+pub fn Design.add_string(edit self, kit: Kit) {
+  spare_room = @faces.map((id, face) => (id, face.room(kit.panel) - @panels_on(id)))
+  (face, room) = spare_room.min_by(((_, spare)) => -spare) else return
+
+  var input = 0
+  for other in 0..kit.inverter.inputs.size {
+    if @strings_on(other) < @strings_on(input) { input = other }
+  }
+
+  panels = min(room, electrics.longest_string(kit, @conditions)).clamp(1, max_length)
+  label = (@strings.keys().max() else 0) + 1
+  @strings[label] = PanelString { face, input, panels }
+}
+
+pub fn Design.replace_string(edit self, label: Int, string: PanelString) {
+  if @strings.has(label) { @strings[label] = string }
+}
+
+pub fn Design.remove_string(edit self, label: Int) { @strings.retain((other, _) => other != label) }

@@ -6,7 +6,7 @@ import ../rules/products { Kit }
 import ../state
 import ../wording
 import ./roof_section { RoofSection }
-import ./string_card { StringCard }
+import ./strings_section { StringsSection }
 import ./working { Working }
 
 view JobScreen(id: Int) at "/jobs/{id}" in Layout {
@@ -29,12 +29,7 @@ view JobSheet(number: JobNumber, job: Job, kit: Kit) {
   <div class="job-columns">
     <div class="stack job-main">
       <RoofSection job={job} kit={kit}/>
-      <section class="stack">
-        <header class="row"><h2>"Strings"</h2></header>
-        for label, string in job.design.strings key label {
-          <StringCard label={label} string={string} design={job.design} kit={kit}/>
-        }
-      </section>
+      <StringsSection number={number} job={job} kit={kit}/>
     </div>
     <div class="stack">
       <Working design={job.design} kit={kit}/>

@@ -1,7 +1,7 @@
 .string { gap: 0.75rem; break-inside: avoid }
 .string.failing { border-color: var(--destructive) }
 
-h3 { display: flex; align-items: center; gap: 0.5rem }
+h3 { flex: none; margin-right: 0.5rem; display: flex; align-items: center; gap: 0.5rem }
 h3::before { content: ""; width: 0.85rem; height: 0.85rem; border-radius: 50%; background: var(--wire) }
 
 .gauge { position: relative; height: 1.5rem; margin-top: 1.1rem; border-radius: 6px; background: var(--success-soft) }

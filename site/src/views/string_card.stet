@@ -5,7 +5,7 @@ import ../rules/electrics
 import ../rules/products { Kit }
 import ../wording
 
-pub view StringCard(label: Int, string: PanelString, design: Design, kit: Kit) {
+pub view StringCard(label: Int, string: PanelString, design: Design, kit: Kit, children: view()) {
   live faults = design.faults(kit, string)
   live hot = wording.hot_figure(design.hot_volts(kit, string))
   live cold = wording.cold_figure(design.cold_volts(kit, string))
@@ -18,10 +18,11 @@ pub view StringCard(label: Int, string: PanelString, design: Design, kit: Kit) {
   >
     <header class="row">
       <h3 class="wire-{label.floor_mod(6)}">"String {label}"</h3>
+      children()
       if @faults.is_empty() {
-        <span class="badge success">"Passes"</span>
+        <span class="badge success end">"Passes"</span>
       } else {
-        <span class="badge danger">"Fails"</span>
+        <span class="badge danger end">"Fails"</span>
       }
     </header>
     <Gauge hot={F64(@hot)} cold={F64(@cold)} lowest={kit.inverter.min_volts} limit={@limit}/>

@@ -1,0 +1,4 @@
+.stepper { display: flex; gap: 0.25rem }
+.stepper input { width: 3rem; padding-inline: 0; text-align: center; font-weight: 600 }
+
+select { width: auto; max-width: 11rem }

@@ -1,0 +1,61 @@
+// The controls for one string's length, face and input.
+import icons { Icon }
+import ../rules/design { Design, Length, PanelString, max_length }
+import ../rules/products { Kit }
+import ../wording
+
+pub view StringControls(
+  label: Int,
+  string: PanelString,
+  design: Design,
+  kit: Kit,
+  on.change: PanelString,
+) {
+  fn set_length(count: Int) {
+    if Length.of(count) is some(panels) { on.change(PanelString { ..string, panels }) }
+  }
+
+  <div class="stepper">
+    <button
+      class="icon"
+      aria-label="Take a panel from string {label}"
+      disabled={string.panels == 1}
+      on.click={set_length(string.panels - 1)}
+    >
+      <Icon name={icons.minus}/>
+    </button>
+    <input
+      inputmode="numeric"
+      aria-label="Panels in string {label}"
+      value={string.panels}
+      on.change={set_length(value)}
+    />
+    <button
+      class="icon"
+      aria-label="Add a panel to string {label}"
+      disabled={string.panels == max_length}
+      on.click={set_length(string.panels + 1)}
+    >
+      <Icon name={icons.plus}/>
+    </button>
+  </div>
+  <select
+    aria-label="Face of string {label}"
+    value={string.face}
+    on.change={on.change(PanelString { ..string, face: value })}
+  >
+    for id, face in design.faces key id { <option value="{id}">{face.name}</option> }
+  </select>
+  <select
+    aria-label="Input of string {label}"
+    value={string.input}
+    on.change={on.change(PanelString { ..string, input: value })}
+  >
+    for input in 0..kit.inverter.inputs.size {
+      <option value="{input}">{wording.input_name(input)}</option>
+    }
+    if string.input >= kit.inverter.inputs.size {
+      <option value="{string.input}">"{wording.input_name(string.input)} (missing)"</option>
+    }
+  </select>
+}

@@ -1,0 +1,3 @@
+@media (max-width: 40rem) {
+  .string-controls { order: 1; width: 100% }
+}

@@ -1,0 +1,67 @@
+// A job's strings, and the ways to add them.
+import icons { Icon }
+import ../rules/design { PanelString }
+import ../rules/job { Job, JobNumber }
+import ../rules/products { Kit }
+import ../state
+import ../wording
+import ./string_card { StringCard }
+import ./string_controls { StringControls }
+
+pub view StringsSection(number: JobNumber, job: Job, kit: Kit) {
+  <section class="stack">
+    <header class="row">
+      <h2>"Strings"</h2>
+      if not job.is_installed() {
+        <div class="row end screen-only">
+          <button disabled={job.design.faces.is_empty()} on.click={add_string(number, kit)}>
+            <Icon name={icons.plus}/>"Add string"
+          </button>
+        </div>
+      }
+    </header>
+    if job.design.strings.is_empty() {
+      <p class="empty">
+        "A string is a chain of panels on one roof face, wired to an inverter input. This job has none yet."
+      </p>
+    }
+    for label, string in job.design.strings key label {
+      <StringCard label={label} string={string} design={job.design} kit={kit}>
+        <span class="wiring" class.print-only={not job.is_installed()}>
+          {wording.describe_string(job.design, string)}
+        </span>
+        if not job.is_installed() {
+          <div class="row screen-only string-controls">
+            <StringControls
+              label={label}
+              string={string}
+              design={job.design}
+              kit={kit}
+              on.change={replace_string(number, label, value)}
+            />
+            <button
+              class="icon ghost"
+              aria-label="Remove string {label}"
+              data-tip="Remove"
+              on.click={remove_string(number, label)}
+            >
+              <Icon name={icons.trash_2}/>
+            </button>
+          </div>
+        }
+      </StringCard>
+    }
+  </section>
+}
+
+fn add_string(number: JobNumber, kit: Kit) {
+  state.redesign(number, (edit design) => design.add_string(kit))
+}
+
+fn replace_string(number: JobNumber, label: Int, string: PanelString) {
+  state.redesign(number, (edit design) => design.replace_string(label, string))
+}
+
+fn remove_string(number: JobNumber, label: Int) {
+  state.redesign(number, (edit design) => design.remove_string(label))
+}

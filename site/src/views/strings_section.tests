@@ -1,0 +1,71 @@
+import test_tabs { css, open_tab, wait }
+
+with test_tabs
+
+test "taking a panel off mends a string, and that's saved" {
+  tab = open_tab("/jobs/9")
+  tab.click("Take a panel from string 1")
+  tab.reload()
+  expect tab.texts(css(".totals dd")) == ["Passes", "6.18 kW", "3 to 13", "124%"]
+  expect tab.texts(css(".cold b")) == ["595.4 V"]
+  tab.click("Add a panel to string 1")
+  expect tab.texts(css(".string .badge")) == ["Fails"]
+}
+
+test "a length that makes no sense changes nothing" {
+  tab = open_tab("/jobs/9")
+  tab.type("Panels in string 1", each("0", "ten", "", "100"))
+  tab.press("tab")
+  expect tab.value("Panels in string 1") == "14" and tab.is_disabled("Undo")
+}
+
+test "a short string and a crowded face are explained" {
+  tab = open_tab("/jobs/3")
+  tab.type("Panels in string 2", "3")
+  tab.press("enter")
+  expect tab.texts(css(".fault"))
+    == ["On the hottest afternoon it's too low for the inverter, which needs 4 panels."]
+  tab.click("Add a panel to string 2")
+  tab.type("Face of string 2", "North roof")
+  expect tab.texts(css(".fault"))[0] == "North roof has room for 10 panels, not 12."
+  expect tab.texts(css("figcaption small")) == ["No room for 2 of 12", "0 of 8 places"]
+}
+
+test "two strings on one input show their combined current" {
+  tab = open_tab("/jobs/3")
+  tab.type("Input of string 2", "Input A")
+  expect tab.texts(css(".over small"))[0] == "34.75 A in parallel, limit 20.00 A"
+  expect tab.texts(css(".fault"))[..3] == [
+    "Input A isn't rated for this much current.",
+    "Input A can't take 2 strings.",
+    "Strings that share an input need the same length and the same roof face.",
+  ]
+}
+
+test "a new string takes the free input and the emptiest face" {
+  tab = open_tab("/jobs/3")
+  tab.click("Remove string 2")
+  tab.click("Add string")
+  expect tab.texts(css("figcaption small")) == ["8 of 10 places", "8 of 8 places"]
+  expect tab.texts(css(".string .badge")) == ["Passes", "Passes"]
+}
+
+test "a change can be undone and redone" {
+  tab = open_tab("/jobs/3")
+  tab.click("Remove string 1")
+  tab.click("Undo")
+  expect tab.texts(css("h3")) == ["String 1", "String 2"]
+  tab.click("Redo")
+  expect tab.texts(css("h3")) == ["String 2"]
+}
+
+test "two tabs keep each other's changes, and neither can undo the other's" {
+  (first, second) = (open_tab("/jobs/3"), open_tab("/jobs/3"))
+  first.click("Add a panel to string 1")
+  second.click("Add a panel to string 2")
+  wait(1s)
+  expect first.texts(css("figcaption small")) == ["9 of 10 places", "8 of 8 places"]
+  expect first.is_disabled("Undo")
+  second.click("Undo")
+  expect second.texts(css("figcaption small")) == ["9 of 10 places", "7 of 8 places"]
+}
