@@ -31,6 +31,10 @@
 @media print { .screen-only { display: none } }
 @media screen { .print-only { display: none } }
 
+.form-dialog { width: 36rem }
+.form-dialog .apart { margin-right: auto }
+.pairs { display: grid; grid-template-columns: repeat(2, minmax(0, 1fr)); gap: 0.9rem 1rem; align-items: start }
+
 .two-lines { display: grid; padding-block: 0.2rem }
 .two-lines small { color: var(--muted-foreground); font-weight: 400 }
 

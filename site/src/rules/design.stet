@@ -136,3 +136,15 @@ pub fn Design.replace_string(edit self, label: Int, string: PanelString) {
 }
 
 pub fn Design.remove_string(edit self, label: Int) { @strings.retain((other, _) => other != label) }
+
+// Adds a face, unless `id` names one to replace.
+pub fn Design.save_face(edit self, id: FaceId?, face: Face) {
+  place = id else ((@faces.keys().max() else 0) + 1)
+  @faces[place] = face
+}
+
+// A face's strings go with it.
+pub fn Design.remove_face(edit self, id: FaceId) {
+  @faces.retain((other, _) => other != id)
+  @strings.retain((_, string) => string.face != id)
+}

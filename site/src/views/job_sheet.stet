@@ -28,7 +28,7 @@ view JobSheet(number: JobNumber, job: Job, kit: Kit) {
   <Totals design={job.design} kit={kit}/>
   <div class="job-columns">
     <div class="stack job-main">
-      <RoofSection job={job} kit={kit}/>
+      <RoofSection number={number} job={job} kit={kit}/>
       <StringsSection number={number} job={job} kit={kit}/>
     </div>
     <div class="stack">

@@ -12,7 +12,7 @@
 }
 
 figure { width: var(--share); margin: 0 }
-figcaption { display: flex; justify-content: center; align-items: center; gap: 0.5rem; margin-top: 0.6rem; color: var(--foreground); line-height: 1.3 }
+figcaption { display: flex; flex-wrap: wrap; justify-content: center; align-items: center; gap: 0.1rem 0.4rem; margin-top: 0.6rem; color: var(--foreground); line-height: 1.3 }
 figcaption small { display: block; color: var(--muted-foreground) }
 figcaption .overfull { color: var(--destructive); font-weight: 600 }
 

@@ -1,8 +1,10 @@
 // A job's roof faces, side by side and to one scale.
 import icons { Icon }
-import ../rules/design { Design }
-import ../rules/job { Job }
+import ../rules/design { Design, FaceId }
+import ../rules/job { Job, JobNumber }
 import ../rules/products { Kit }
+import ../rules/roof { Face }
+import ./face_form { FaceForm }
 import ./roof_drawing { FaceDrawing }
 
 // How many metres the section's width stands for. Faces that need more than that wrap.
@@ -13,36 +15,72 @@ fn span(design: Design) -> F64 {
   max(side_by_side, F64(largest))
 }
 
-pub view RoofSection(job: Job, kit: Kit) {
+pub view RoofSection(number: JobNumber, job: Job, kit: Kit) {
+  var is_adding = false
+  var editing: FaceId? = none
+
   <section class="stack">
-    <header class="row"><h2>"Roof"</h2></header>
+    <header class="row">
+      <h2>"Roof"</h2>
+      if not job.is_installed() {
+        <button class="end screen-only" on.click={@is_adding = true}>
+          <Icon name={icons.plus}/>"Add face"
+        </button>
+      }
+    </header>
     <div class="sky">
+      if job.design.faces.is_empty() {
+        <p class="empty">"Start by adding each roof face that could take panels."</p>
+      }
       for id, face in job.design.faces key id {
-        (used, room) = (job.design.panels_on(id), face.room(kit.panel))
         <figure style.--share="{F64(face.width) / span(job.design) * 100.0}%">
           <FaceDrawing id={id} face={face} design={job.design} kit={kit}/>
-          <figcaption>
-            <span
-              class="compass"
-              role="img"
-              aria-label="Faces {face.direction.label}"
-              style.rotate="{face.direction.bearing}deg"
-            >
-              <Icon name={icons.navigation_2}/>
-            </span>
-            <div>
-              <b>{face.name}</b>
-              <small class.overfull={used > room}>
-                if used > room {
-                  "No room for {used - room} of {used}"
-                } else {
-                  "{used} of {room} places"
-                }
-              </small>
-            </div>
-          </figcaption>
+          <Caption face={face} used={job.design.panels_on(id)} room={face.room(kit.panel)}>
+            if not job.is_installed() {
+              <button
+                class="icon ghost small screen-only"
+                aria-label="Edit {face.name}"
+                data-tip="Edit"
+                on.click={@editing = id}
+              >
+                <Icon name={icons.pencil}/>
+              </button>
+            }
+          </Caption>
         </figure>
       }
     </div>
+    if @is_adding {
+      <FaceForm number={number} id={none} saved={none} on.close={@is_adding = false}/>
+    }
+    if @editing is some(id) {
+      <FaceForm
+        number={number}
+        id={id}
+        saved={job.design.faces.get(id)}
+        on.close={@editing = none}
+      />
+    }
   </section>
+}
+
+view Caption(face: Face, used: Int, room: Int, children: view()) {
+  <figcaption>
+    <span
+      class="compass"
+      role="img"
+      aria-label="Faces {face.direction.label}"
+      data-tip="Faces {face.direction.label}"
+      style.rotate="{face.direction.bearing}deg"
+    >
+      <Icon name={icons.navigation_2}/>
+    </span>
+    <div>
+      <b>{face.name}</b>
+      <small class.overfull={used > room}>
+        if used > room { "No room for {used - room} of {used}" } else { "{used} of {room} places" }
+      </small>
+    </div>
+    children()
+  </figcaption>
 }

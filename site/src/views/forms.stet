@@ -1,0 +1,28 @@
+// The parts that every form shares.
+import widgets/dialog
+
+// A click outside does nothing, so that a slip of the hand can't lose a half-copied datasheet.
+pub view FormDialog(title: Str, on.close, children: view()) {
+  <dialog.AlertDialog class="form-dialog" aria-label={title} on.close={on.close()}>
+    <h2>{title}</h2>
+    children()
+  </dialog.AlertDialog>
+}
+
+// A label for the field that's between its tags, with the field's unit.
+pub view Measure(label: Str, unit: Str, hint: Str = "", children: view()) {
+  <label>
+    {label}
+    <span class="input">children()<span class="muted">{unit}</span></span>
+    if not hint.is_empty() { <small>{hint}</small> }
+  </label>
+}
+
+// `children` is for a button that's set apart from these, such as Delete.
+pub view FormButtons(accept: Str = "Save", on.cancel, children: view()) {
+  <footer>
+    <span class="apart">children()</span>
+    <button type="button" on.click={on.cancel()}>"Cancel"</button>
+    <button class="primary">{accept}</button>
+  </footer>
+}
