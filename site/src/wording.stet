@@ -2,6 +2,7 @@
 import ./rules/design { Design, Fault, PanelString }
 import ./rules/electrics { ExactAmps, ExactVolts, Tenths }
 import ./rules/products { Hundredths, Kit }
+import ./rules/verdict { Obstacle }
 
 pub fn kilowatts(watts: Int) -> Hundredths { Hundredths.units((watts + 5) / 10) }
 
@@ -90,5 +91,17 @@ pub fn explain_fault(fault: Fault, design: Design, kit: Kit, string: PanelString
       face = design.faces.get(string.face) else return "Its roof face is missing."
       "{face.name} has room for {panels(face.room(kit.panel))}, not {design.panels_on(string.face)}."
     }
+  }
+}
+
+pub fn explain_obstacle(obstacle: Obstacle, design: Design, kit: Kit) -> Text {
+  match obstacle {
+    :no_length(shortest, longest) => "A string needs {panels(shortest)} in the heat, but {limit_name(design, kit)} allows {longest} in the cold."
+    :too_much_current => {
+      amps = amps_figure(electrics.string_amps(kit.panel, design.conditions))
+      "One string carries {amps} A, which is more than any input on the {kit.inverter.name} can take."
+    }
+    :no_room(shortest) => "No roof face has room for the shortest string, of {panels(shortest)}."
+    :too_far(nearest) => "No wiring of {panels(design.panel_count())} fits this roof and inverter. The nearest has {nearest}."
   }
 }

@@ -1,19 +1,25 @@
 // A job's strings, and the ways to add them.
 import icons { Icon }
-import ../rules/design { PanelString }
+import ../rules/design { Design, PanelString }
 import ../rules/job { Job, JobNumber }
 import ../rules/products { Kit }
 import ../state
 import ../wording
 import ./string_card { StringCard }
 import ./string_controls { StringControls }
+import ./suggest_form { SuggestForm }
 
 pub view StringsSection(number: JobNumber, job: Job, kit: Kit) {
+  var is_suggesting = false
+
   <section class="stack">
     <header class="row">
       <h2>"Strings"</h2>
       if not job.is_installed() {
         <div class="row end screen-only">
+          <button disabled={job.design.faces.is_empty()} on.click={@is_suggesting = true}>
+            <Icon name={icons.wand_sparkles}/>"Suggest strings"
+          </button>
           <button disabled={job.design.faces.is_empty()} on.click={add_string(number, kit)}>
             <Icon name={icons.plus}/>"Add string"
           </button>
@@ -51,7 +57,22 @@ pub view StringsSection(number: JobNumber, job: Job, kit: Kit) {
         }
       </StringCard>
     }
+    if @is_suggesting {
+      <SuggestForm
+        design={job.design}
+        kit={kit}
+        on.accept={
+          use_strings(number, value)
+          @is_suggesting = false
+        }
+        on.close={@is_suggesting = false}
+      />
+    }
   </section>
+}
+
+fn use_strings(number: JobNumber, suggested: Design) {
+  state.redesign(number, (edit design) => design.strings = copy suggested.strings)
 }
 
 fn add_string(number: JobNumber, kit: Kit) {
