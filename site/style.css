@@ -31,9 +31,16 @@
 @media print { .screen-only { display: none } }
 @media screen { .print-only { display: none } }
 
+.stack > p, form > p { margin: 0 }
+.alert { max-width: none }
+
 .form-dialog { width: 36rem }
 .form-dialog .apart { margin-right: auto }
 .pairs { display: grid; grid-template-columns: repeat(2, minmax(0, 1fr)); gap: 0.9rem 1rem; align-items: start }
+
+.facts { display: grid; grid-template-columns: auto auto; gap: 0.35rem 1rem; align-items: baseline; margin: 0 }
+.facts dt { color: var(--muted-foreground) }
+.facts dd { margin: 0; text-align: end; font-variant-numeric: tabular-nums }
 
 .two-lines { display: grid; padding-block: 0.2rem }
 .two-lines small { color: var(--muted-foreground); font-weight: 400 }

@@ -1,16 +1,19 @@
 // The form that adds a roof face to a quote, or changes one.
+import calls { Edit }
 import editing { Draft }
+import form_state
 import ../rules/design { FaceId }
 import ../rules/job { JobNumber }
 import ../rules/roof { Direction, Face }
 import ../state
-import ./forms { FormButtons, FormDialog, Measure }
+import ./forms { Field, FormButtons, FormDialog, Measure }
 
 pub view FaceForm(number: JobNumber, id: FaceId?, saved: Face?, on.close) {
-  var draft = Draft.of(saved)
+  // Switching it on makes a blank form an error, where it would otherwise be none.
+  var draft = Draft.of(saved).preset((edit new) => new.switch(true))
 
-  fn save(face: Face) {
-    save_face(number, id, face)
+  fn save(change: Edit<Face?>) {
+    save_face(number, id, form_state.typed(change) else return)
     on.close()
   }
 
@@ -18,15 +21,14 @@ pub view FaceForm(number: JobNumber, id: FaceId?, saved: Face?, on.close) {
     <form edits={edit @draft} key={id} on.submit={save(form)}>
       <p class="muted">"Measure the rectangle that panels may cover, inside the edge zones."</p>
       <div class="pairs">
-        <label>"Name" <input value={edit @draft.name} placeholder="Garage" autofocus/></label>
-        <label>
-          "Facing"
+        <Field label="Name"><input value={edit @draft.name} placeholder="Garage" autofocus/></Field>
+        <Field label="Facing">
           <select value={edit @draft.direction}>
             for direction in Direction.all {
               <option value={direction.name}>{direction.label}</option>
             }
           </select>
-        </label>
+        </Field>
         <Measure label="Along the gutter" unit="m">
           <input inputmode="decimal" value={edit @draft.width}/>
         </Measure>

@@ -38,3 +38,10 @@ test "removing a face removes its strings, and no others" {
   expect tab.texts(css("h3")) == ["String 2"]
   expect tab.texts(css("figcaption b")) == ["West roof"]
 }
+
+test "a blank form says what's missing" {
+  tab = open_tab("/jobs/3")
+  tab.click("Add face")
+  tab.click("Save")
+  expect tab.count(css(".field-error")) == 3
+}

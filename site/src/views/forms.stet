@@ -9,13 +9,21 @@ pub view FormDialog(title: Str, on.close, children: view()) {
   </dialog.AlertDialog>
 }
 
-// A label for the field that's between its tags, with the field's unit.
+// A label for the control that's between its tags. The <div> keeps an error beside its field.
+pub view Field(label: Str, hint: Str = "", children: view()) {
+  <div>
+    <label>
+      {label}
+      children()
+      if not hint.is_empty() { <small>{hint}</small> }
+    </label>
+  </div>
+}
+
 pub view Measure(label: Str, unit: Str, hint: Str = "", children: view()) {
-  <label>
-    {label}
+  <Field label={label} hint={hint}>
     <span class="input">children()<span class="muted">{unit}</span></span>
-    if not hint.is_empty() { <small>{hint}</small> }
-  </label>
+  </Field>
 }
 
 // `children` is for a button that's set apart from these, such as Delete.

@@ -1,10 +1,13 @@
 // One job's screen: its roof, its strings and the working behind them.
 import ../app { Layout }
 import ../rules/design { Design }
+import ../rules/electrics { Conditions }
 import ../rules/job { Job, JobNumber }
 import ../rules/products { Kit }
 import ../state
 import ../wording
+import ./conditions_card { ConditionsCard }
+import ./kit_card { KitCard }
 import ./roof_section { RoofSection }
 import ./strings_section { StringsSection }
 import ./working { Working }
@@ -31,10 +34,21 @@ view JobSheet(number: JobNumber, job: Job, kit: Kit) {
       <RoofSection number={number} job={job} kit={kit}/>
       <StringsSection number={number} job={job} kit={kit}/>
     </div>
-    <div class="stack">
+    <div class="stack job-side">
+      <KitCard number={number} job={job} kit={kit}/>
+      <ConditionsCard
+        title="Temperatures and limits"
+        conditions={job.design.conditions}
+        is_locked={job.is_installed()}
+        on.change={set_conditions(number, value)}
+      />
       <Working design={job.design} kit={kit}/>
     </div>
   </div>
+}
+
+fn set_conditions(number: JobNumber, conditions: Conditions) {
+  state.redesign(number, (edit design) => design.conditions = conditions)
 }
 
 view Totals(design: Design, kit: Kit) {

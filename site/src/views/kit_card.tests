@@ -1,0 +1,29 @@
+import test_tabs { css, open_tab }
+
+with test_tabs
+
+test "another panel changes the figures" {
+  tab = open_tab("/jobs/3")
+  tab.type("Panel", "Wattle 445")
+  expect tab.texts(css(".kit dd")) == [
+    "445 W", "52.60 V, 44.30 V", "10.70 A", "1762 × 1134 mm", "90 to 600 V", "20.00 A, 1 string",
+    "20.00 A, 1 string",
+  ]
+  expect tab.texts(css(".cold b")) == ["452.4 V", "395.9 V"]
+}
+
+test "an inverter with fewer inputs fails the string that's left over" {
+  tab = open_tab("/jobs/3")
+  tab.type("Inverter", "Wren 3K")
+  expect tab.texts(css(".string .badge")) == ["Passes", "Fails"]
+  expect tab.texts(css(".fault")) == ["Input B isn't on the Wren 3K."]
+}
+
+test "products that can't work together get no suggestion" {
+  tab = open_tab("/jobs/6")
+  tab.type("Panel", "Jarrah 475")
+  tab.click("Suggest strings")
+  expect tab.is_disabled("Use these strings")
+  expect tab.texts(css(".suggestion p"))
+    == ["One string carries 17.75 A, which is more than any input on the Wren 3K can take."]
+}
