@@ -7,6 +7,7 @@ import widgets/tooltips
 import ./state
 import ./views/job_list
 import ./views/job_sheet
+import ./views/swap_screen
 
 pub view Layout(children: view()) {
   live section = router.segments().first() else "jobs"
@@ -17,6 +18,9 @@ pub view Layout(children: view()) {
       <nav>
         <a href="/" aria-current={if @section == "jobs" { "page" }}>
           <Icon name={icons.house}/>"Jobs"
+        </a>
+        <a href="/swap" aria-current={if @section == "swap" { "page" }}>
+          <Icon name={icons.arrow_left_right}/>"Swap"
         </a>
       </nav>
       <div class="row screen-only">

@@ -22,7 +22,7 @@ const banksia = Panel {
 
 const panels: List<Panel> = [
   Panel { ..banksia, is_in_stock: false },
-  Panel { ..banksia, name: "Wattle 445", watts: 445, voc: 52.6, vmp: 44.3, isc: 10.7 },
+  Panel { ..banksia, name: "Wattle 435", watts: 435, voc: 52.6, vmp: 44.3, isc: 10.7 },
   Panel { ..banksia, name: "Mallee 455", watts: 455, voc: 41.1, vmp: 34.5, isc: 13.95 },
   Panel {
     ..banksia,

@@ -1,5 +1,5 @@
 // How figures and findings are put into words.
-import ./rules/design { Design, Fault, PanelString }
+import ./rules/design { Design, FaceId, Fault, PanelString }
 import ./rules/electrics { ExactAmps, ExactVolts, Tenths }
 import ./rules/products { Hundredths, Kit }
 import ./rules/verdict { Obstacle }
@@ -44,7 +44,9 @@ pub fn amps_figure(amps: ExactAmps) -> Hundredths {
 
 pub fn panels(count: Int) -> Text { count.with_noun("panel", "panels") }
 
-pub fn input_name(index: Int) -> Text { "Input {["A", "B", "C", "D", "E", "F"][index]}" }
+const input_letters: List<Text> = ["A", "B", "C", "D", "E", "F"]
+
+pub fn input_name(index: Int) -> Text { "Input {input_letters[index]}" }
 
 pub fn describe_string(design: Design, string: PanelString) -> Text {
   face = design.faces.get(string.face)?.name else "No face"
@@ -104,4 +106,22 @@ pub fn explain_obstacle(obstacle: Obstacle, design: Design, kit: Kit) -> Text {
     :no_room(shortest) => "No roof face has room for the shortest string, of {panels(shortest)}."
     :too_far(nearest) => "No wiring of {panels(design.panel_count())} fits this roof and inverter. The nearest has {nearest}."
   }
+}
+
+// The lengths and inputs of one face's strings, as in "7 (A) + 6 (B)".
+pub fn face_wiring(design: Design, face: FaceId) -> Text {
+  strings = design.strings.values().filter(string => string.face == face)
+  if strings.is_empty() { return "none" }
+  strings.map(string => "{string.panels} ({input_letters[string.input]})").join(" + ")
+}
+
+pub fn array_percent(design: Design, kit: Kit) -> Int {
+  (design.panel_count() * kit.panel.watts * 100).ceil_div(kit.inverter.watts)
+}
+
+// Australian practice keeps an inverter at three quarters of its array or more. That isn't about
+// strings and has exceptions, so it's only pointed out.
+pub fn oversize_note(design: Design, kit: Kit) -> Text? {
+  if design.panel_count() * kit.panel.watts * 3 <= kit.inverter.watts * 4 { return none }
+  "The array is {array_percent(design, kit)}% of the inverter's rating, over the usual 133%."
 }

@@ -69,6 +69,26 @@ pub fn Book.kit_for(self, job: Job) -> Kit? {
   Kit { panel: try @panels.get(job.panel), inverter: try @inverters.get(job.inverter) }
 }
 
+// What panels and inverters have in common.
+pub data Listing { key id: ProductId, name: Text, is_in_stock: Bool }
+
+pub fn Book.listings(self) -> List<Listing> {
+  @panels.map((id, it) => Listing { id, name: it.name, is_in_stock: it.is_in_stock })
+    + @inverters.map((id, it) => Listing { id, name: it.name, is_in_stock: it.is_in_stock })
+}
+
+pub fn Book.product_name(self, id: ProductId) -> Text {
+  @listings().first_where(product => product.id == id)?.name else "removed product"
+}
+
+pub fn Book.alternatives_to(self, id: ProductId) -> List<Listing> {
+  @listings().filter(other => other.id != id and @panels.has(other.id) == @panels.has(id))
+}
+
+pub fn Book.quotes_for(self, product: ProductId) -> List<JobNumber> {
+  @jobs.keys().filter(number => @jobs[number].awaits(product)).sorted()
+}
+
 pub fn Book.set_usual(edit self, conditions: Conditions) { @usual = conditions }
 
 // This and the next two add a record, unless `id` names one that's there.

@@ -24,6 +24,10 @@ pub fn Swap.outcome(self, book: Book, number: JobNumber) -> Outcome? {
   Outcome { number, job, before, after, verdict: verdict.judge(job.design, after, @leeway) }
 }
 
+pub fn Swap.outcomes(self, book: Book, numbers: [JobNumber]) -> List<Outcome> {
+  numbers.filter_map(number => @outcome(book, number))
+}
+
 // Makes the swap in one job if it's workable, and returns whether it was.
 pub fn Swap.apply(self, edit book: Book, number: JobNumber) -> Bool {
   // A swap never leaves a job with a string that fails, and never touches another job.

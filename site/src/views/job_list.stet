@@ -8,7 +8,7 @@ import ../rules/products { Hundredths }
 import ../state
 import ../wording { Standing }
 
-data JobRow {
+pub data JobRow {
   number: Int,
   customer: Text,
   address: Text,
@@ -22,7 +22,7 @@ data JobRow {
 
 pub JobRow is fields.Fields
 
-fn job_row(book: Book, number: JobNumber, job: Job) -> JobRow {
+pub fn job_row(book: Book, number: JobNumber, job: Job) -> JobRow {
   kit = book.kit_for(job) else panic("a job's products are always in the book")
   is_in_stock = kit.panel.is_in_stock and kit.inverter.is_in_stock
   JobRow {

@@ -53,7 +53,6 @@ fn set_conditions(number: JobNumber, conditions: Conditions) {
 
 view Totals(design: Design, kit: Kit) {
   live standing = wording.standing(design, kit)
-  live percent = (design.panel_count() * kit.panel.watts * 100).ceil_div(kit.inverter.watts)
 
   <dl class="stats totals">
     <div><dt>"String check"</dt><dd class={@standing.tone}>{@standing.label}</dd></div>
@@ -62,6 +61,9 @@ view Totals(design: Design, kit: Kit) {
       <dd>"{wording.array_kilowatts(design, kit)} kW"</dd>
     </div>
     <div><dt>"Panels allowed in a string"</dt><dd>{wording.lengths_allowed(design, kit)}</dd></div>
-    <div><dt>"Array to inverter"</dt><dd>"{@percent}%"</dd></div>
+    <div><dt>"Array to inverter"</dt><dd>"{wording.array_percent(design, kit)}%"</dd></div>
   </dl>
+  if wording.oversize_note(design, kit) is some(note) {
+    <p class="alert warning oversize">{note}</p>
+  }
 }

@@ -1,0 +1,75 @@
+// One job in a swap's results, with its roof as it would be.
+import ../rules/design { Design }
+import ../rules/products { Kit }
+import ../rules/swap { Outcome }
+import ../state
+import ../wording
+import ./roof_drawing { FaceDrawing }
+
+pub view OutcomeCard(outcome: Outcome, on.swap) {
+  (was, kit) = (outcome.job.design, outcome.after)
+  now = if outcome.verdict is :restring(suggested) { suggested } else { was }
+  customer = state.book.customers.get(outcome.job.details.customer)?.name else ""
+
+  <article class="card stack outcome">
+    <div class="two-lines">
+      <a href="/jobs/{outcome.number}">{customer}</a>
+      <small>"Job {outcome.number} · {outcome.job.details.address}"</small>
+    </div>
+    <div class="roofs">
+      for id, face in now.faces key id {
+        <div style.flex-basis="{F64(face.width) * 1.3}rem">
+          <FaceDrawing id={id} face={face} design={now} kit={kit}/>
+        </div>
+      }
+    </div>
+    if first_fault(was, kit) is some(fault) { <small class="muted why">{fault}</small> }
+    if outcome.verdict is :unworkable(obstacle) {
+      <p class="obstacle">{wording.explain_obstacle(obstacle, was, kit)}</p>
+    } else {
+      <dl class="facts">
+        for id, face in now.faces key id {
+          <Change
+            label={face.name}
+            was={wording.face_wiring(was, id)}
+            now={wording.face_wiring(now, id)}
+          />
+        }
+        <Change label="Highest voltage" was={peak(was, outcome.before)} now={peak(now, kit)}/>
+        <Change label="Panels" was="{was.panel_count()}" now="{now.panel_count()}"/>
+        <Change
+          label="Array"
+          was="{wording.array_kilowatts(was, outcome.before)} kW"
+          now="{wording.array_kilowatts(now, kit)} kW"
+        />
+      </dl>
+      if wording.oversize_note(now, kit) is some(note) {
+        <small class="warning oversize">{note}</small>
+      }
+      <button class="small" aria-label="Swap job {outcome.number}" on.click={on.swap()}>
+        "Swap this job"
+      </button>
+    }
+  </article>
+}
+
+view Change(label: Str, was: Str, now: Str) {
+  <dt>{label}</dt>
+  <dd>
+    if was == now { {now} } else { <span class="muted">"{was} → "</span><b>{now}</b> }
+  </dd>
+}
+
+fn peak(design: Design, kit: Kit) -> Text {
+  volts = design.strings.values().map(string => design.cold_volts(kit, string)).max() else 0
+  "{wording.cold_figure(volts)} V"
+}
+
+fn first_fault(design: Design, kit: Kit) -> Text? {
+  for label, string in design.strings {
+    fault = design.faults(kit, string).first() else continue
+    return "String {label} fails as quoted. {wording.explain_fault(fault, design, kit, string)}"
+  }
+
+  none
+}

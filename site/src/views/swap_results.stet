@@ -1,0 +1,81 @@
+// What a swap would do to each job, sorted into three piles.
+import icons { Icon }
+import widgets/toasts
+import ../rules/job { JobNumber }
+import ../rules/swap { Outcome, Swap }
+import ../rules/verdict { Verdict }
+import ../state
+import ./outcome_card { OutcomeCard }
+
+table Pile   | title: Str                | word: Str {
+  fine       | "Fine"                    | "fine"
+  restring   | "Needs different strings" | "to restring"
+  unworkable | "Unworkable"              | "unworkable"
+}
+
+table pile_for(verdict: Verdict) -> Pile {
+  :fine          => :fine
+  :restring(_)   => :restring
+  :unworkable(_) => :unworkable
+}
+
+// A bar with a piece for each job, to compare one replacement with another.
+pub view Tally(swap: Swap, numbers: [JobNumber]) {
+  live piles = swap.outcomes(state.book, numbers).map(outcome => pile_for(outcome.verdict))
+
+  <small class="muted tally">
+    {Pile.all.map(pile => "{@piles.count(other => other == pile)} {pile.word}").join(" · ")}
+  </small>
+  <span class="bar">
+    for i, pile in @piles.sorted_by(each => Int(each)) key i {
+      <span class="piece-{pile.name}"></span>
+    }
+  </span>
+}
+
+pub view SwapResults(swap: Swap, numbers: [JobNumber]) {
+  live outcomes = swap.outcomes(state.book, numbers)
+  live workable = @outcomes
+    .filter(outcome => outcome.verdict is not :unworkable(_))
+    .map(outcome => outcome.number)
+
+  <div class="row">
+    <h2>"With the {state.book.product_name(swap.to)}"</h2>
+    <button
+      class="primary end"
+      disabled={@workable.is_empty()}
+      on.click={make_swap(swap, @workable)}
+    >
+      <Icon name={icons.arrow_left_right}/>
+      "Swap {@workable.size.with_noun("workable job", "workable jobs")}"
+    </button>
+  </div>
+  <div class="piles">
+    for pile in Pile.all {
+      sorted = @outcomes.filter(outcome => pile_for(outcome.verdict) == pile)
+      <div class="stack pile pile-{pile.name}">
+        <h3 class="row">{pile.title}<span class="end">"{sorted.size}"</span></h3>
+        if sorted.is_empty() { <p class="muted">"None of the selected jobs."</p> }
+        for outcome in sorted {
+          <OutcomeCard outcome={outcome} on.swap={make_swap(swap, [outcome.number])}/>
+        }
+      </div>
+    }
+  </div>
+}
+
+fn make_swap(swap: Swap, take numbers: List<JobNumber>) {
+  swapped = state.change((edit book) => {
+    var count = 0
+    for number in numbers {
+      if swap.apply(edit book, number) { count += 1 }
+    }
+
+    count
+  })
+
+  toasts.show(
+    "Swapped {swapped.with_noun("job", "jobs")} to the {state.book.product_name(swap.to)}.",
+    kind: :success,
+  )
+}

@@ -1,0 +1,127 @@
+// The screen that tries a replacement product across the selected jobs.
+import extra/data_table { column }
+import ../app { Layout }
+import ../rules/book { Book }
+import ../rules/job { JobNumber, ProductId }
+import ../rules/swap { Swap }
+import ../rules/verdict { Leeway }
+import ../state
+import ../wording
+import ./job_list
+import ./kit_card { InverterOptions, PanelOptions }
+import ./swap_results { SwapResults, Tally }
+
+// The product that's holding up a quote, or else one that a quote needs.
+fn likeliest_to_swap(book: Book) -> ProductId? {
+  book.listings()
+    .min_by(product => (book.quotes_for(product.id).is_empty(), product.is_in_stock))?.id
+}
+
+view SwapScreen(
+  edit from: ProductId? = none,
+  edit to: ProductId? = none,
+  edit leeway: Leeway = 0,
+) at "/swap" in Layout {
+  // This is chosen once, so that swapping the last job doesn't jump to another product.
+  var at_first = likeliest_to_swap(state.book)
+  live replaced = if @from is none { @at_first } else { @from }
+
+  <title>"Swap a product"</title>
+  <header>
+    <hgroup>
+      <h1>"Swap a product"</h1><p>"See which jobs survive a change before you make it."</p>
+    </hgroup>
+  </header>
+  if @replaced is some(product) {
+    <div class="columns">
+      <label>
+        "Product to replace"
+        <select
+          value={product}
+          on.change={
+            @from = value
+            @to = none
+          }
+        >
+          <optgroup label="Panels"><PanelOptions/></optgroup>
+          <optgroup label="Inverters"><InverterOptions/></optgroup>
+        </select>
+      </label>
+      <label>
+        "Each job may gain or lose"
+        <select value={edit @leeway}>
+          <option value="0">"No panels"</option>
+          for count in 1..=5 { <option value="{count}">{wording.panels(count)}</option> }
+        </select>
+      </label>
+    </div>
+    <Trial key={product} from={product} to={edit @to} leeway={@leeway}/>
+  } else {
+    <p class="empty">"There are no products to swap yet."</p>
+  }
+}
+
+view Trial(from: ProductId, edit to: ProductId?, leeway: Leeway) {
+  live quotes = state.book.quotes_for(from)
+    .map(number => job_list.job_row(state.book, number, state.book.jobs[number]))
+  live strung = @quotes.filter(row => row.panels > 0)
+  live columns = [
+    column("customer", "Customer", cell_class: "wrap"),
+    column("number", "Job"),
+    column("panels", "Panels"),
+  ]
+  live table =
+    data_table.table(@strung, row => "{row.number}", @columns, is_paged: false, selectable: true)
+  live selected =
+    @strung.filter(row => @table.selected.has("{row.number}")).map(row => JobNumber(row.number))
+
+  live candidates = state.book.alternatives_to(from)
+  live chosen = @candidates.min_by(other => (@to != other.id, not other.is_in_stock))?.id
+
+  task select_every_job { @table.select_all() }
+
+  <div class="columns choices">
+    <div class="stack">
+      <h2>"Jobs to try"</h2>
+      <data_table.Table
+        table={@table}
+        label="Jobs to try"
+        empty="No quote with strings needs this product."
+        cards={false}
+        style.max-height="19rem"
+      />
+      <small class="muted left-out">
+        "Installed jobs keep what they have."
+        if @quotes.size > @strung.size {
+          " Left out for having no strings: {(@quotes.size - @strung.size).with_noun("quote", "quotes")}."
+        }
+      </small>
+    </div>
+    <div class="stack">
+      <h2>"Replace it with"</h2>
+      if @candidates.is_empty() {
+        <p class="empty">"Add another product of this kind to try."</p>
+      }
+      <div class="candidates">
+        for other in @candidates {
+          <button
+            class="plain candidate"
+            aria-label={other.name}
+            aria-pressed={@chosen == other.id}
+            on.click={@to = other.id}
+          >
+            <b>
+              {other.name} if not other.is_in_stock {
+                " " <span class="badge warning">"Out of stock"</span>
+              }
+            </b>
+            <Tally swap={Swap { from, to: other.id, leeway }} numbers={@selected}/>
+          </button>
+        }
+      </div>
+    </div>
+  </div>
+  if @chosen is some(replacement) and not @strung.is_empty() {
+    <SwapResults swap={Swap { from, to: replacement, leeway }} numbers={@selected}/>
+  }
+}

@@ -1,0 +1,61 @@
+import test_tabs { BrowserTab, css, open_tab, role }
+
+with test_tabs
+
+fn piles(tab: BrowserTab) -> List<Text> {
+  ["fine", "restring", "unworkable"].map(pile => tab.texts(css(".pile-{pile} a")).join(", "))
+}
+
+test "the quotes for a panel that's out of stock are sorted into three piles" {
+  tab = open_tab("/swap")
+  expect piles(tab)
+    == ["Linh Nguyen, Josie Tran", "Pat O'Brien, Eleni Pappas, Hall Orchards", "Harpreet Singh"]
+  expect tab.texts(css(".tally"))[0] == "2 fine · 3 to restring · 1 unworkable"
+
+  // At -7 °C the old panel gives 42.552 V, and the new one 56.808 V.
+  expect tab.texts(css(".pile-restring article:first-of-type dd"))
+    == ["14 (A) → 7 (A) + 7 (B)", "595.8 V → 397.7 V", "14", "6.16 kW → 6.09 kW"]
+  expect tab.texts(css(".obstacle"))
+    == ["No wiring of 9 panels fits this roof and inverter. The nearest has 8."]
+}
+
+test "a panel of leeway rescues a job" {
+  tab = open_tab("/swap")
+  tab.type("Each job may gain or lose", "1 panel")
+  expect piles(tab)[2] == "" and tab.texts(css("dd")).has("9 → 8")
+}
+
+test "only the jobs that are selected and workable are swapped, in one step" {
+  tab = open_tab("/swap")
+  tab.click("Select Linh Nguyen")
+  expect piles(tab)[0] == "Josie Tran"
+  tab.click("Swap 4 workable jobs")
+  expect piles(tab) == ["", "", "Harpreet Singh"]
+
+  tab.click(role(:link, "Jobs"))
+  expect tab.texts(css("tbody tr > :nth-child(3) .two-lines span"))[1..8] == [
+    "15 × Wattle 435", "29 × Wattle 435", "9 × Banksia 440", "23 × Wattle 435", "14 × Wattle 435",
+    "15 × Banksia 440", "15 × Banksia 440",
+  ]
+  expect tab.count(css("tbody .badge", text: "Passes")) == 8
+  tab.click("Undo")
+  expect not tab.has_text(css("tbody"), "Wattle 435")
+}
+
+test "a double click swaps one job, and not the one that takes its place" {
+  tab = open_tab("/swap")
+  tab.double_click("Swap job 3")
+  expect piles(tab)[0] == "Josie Tran"
+}
+
+test "an inverter can be swapped too, and an oversized array is pointed out" {
+  tab = open_tab("/swap")
+  tab.type("Product to replace", "Kestrel 5K")
+  expect piles(tab) == ["Linh Nguyen, Pat O'Brien, Josie Tran", "Col Whitlock", ""]
+  tab.click("Wren 3K")
+  expect piles(tab) == ["", "", "Linh Nguyen, Pat O'Brien, Josie Tran, Col Whitlock"]
+  expect tab.is_disabled("Swap 0 workable jobs")
+  tab.type("Each job may gain or lose", "3 panels")
+  expect tab.texts(css(".oversize"))
+    == ["The array is 157% of the inverter's rating, over the usual 133%."]
+}
