@@ -7,6 +7,7 @@ import widgets/tooltips
 import ./state
 import ./views/job_list
 import ./views/job_sheet
+import ./views/product_list
 import ./views/swap_screen
 
 pub view Layout(children: view()) {
@@ -21,6 +22,9 @@ pub view Layout(children: view()) {
         </a>
         <a href="/swap" aria-current={if @section == "swap" { "page" }}>
           <Icon name={icons.arrow_left_right}/>"Swap"
+        </a>
+        <a href="/products" aria-current={if @section == "products" { "page" }}>
+          <Icon name={icons.grid_3x3}/>"Products"
         </a>
       </nav>
       <div class="row screen-only">

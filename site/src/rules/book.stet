@@ -115,6 +115,11 @@ fn Book.new_id(edit self) -> Int {
   @next_id - 1
 }
 
+pub fn Book.set_stock(edit self, id: ProductId, is_in_stock: Bool) {
+  if edit @panels.get(id) is some(panel) { panel.is_in_stock = is_in_stock }
+  if edit @inverters.get(id) is some(inverter) { inverter.is_in_stock = is_in_stock }
+}
+
 // Does nothing while a quote needs the product.
 pub fn Book.remove_product(edit self, id: ProductId) {
   if @jobs.any((_, job) => job.awaits(id)) { return }
