@@ -5,6 +5,7 @@ import widgets/dialog
 import widgets/toasts
 import widgets/tooltips
 import ./state
+import ./views/customer_list
 import ./views/job_list
 import ./views/job_sheet
 import ./views/product_list
@@ -25,6 +26,9 @@ pub view Layout(children: view()) {
         </a>
         <a href="/products" aria-current={if @section == "products" { "page" }}>
           <Icon name={icons.grid_3x3}/>"Products"
+        </a>
+        <a href="/customers" aria-current={if @section == "customers" { "page" }}>
+          <Icon name={icons.users}/>"Customers"
         </a>
       </nav>
       <div class="row screen-only">

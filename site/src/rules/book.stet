@@ -2,6 +2,7 @@
 // each of those has to keep the claims below.
 import json { Json }
 import time
+import unicode
 import ./design { Design }
 import ./electrics { Conditions }
 import ./job { Customer, CustomerId, Details, Installation, Job, JobNumber, ProductId }
@@ -87,6 +88,11 @@ pub fn Book.alternatives_to(self, id: ProductId) -> List<Listing> {
 
 pub fn Book.quotes_for(self, product: ProductId) -> List<JobNumber> {
   @jobs.keys().filter(number => @jobs[number].awaits(product)).sorted()
+}
+
+pub fn Book.customer_named(self, name: Str) -> CustomerId? {
+  wanted = unicode.name_key(name)
+  @customers.keys().first_where(id => unicode.name_key(@customers[id].name) == wanted)
 }
 
 pub fn Book.set_usual(edit self, conditions: Conditions) { @usual = conditions }
