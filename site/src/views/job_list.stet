@@ -1,5 +1,6 @@
 // The first screen, which lists every job.
 import fields
+import icons { Icon }
 import extra/data_table { column }
 import ../app { Layout }
 import ../rules/book { Book }
@@ -7,6 +8,7 @@ import ../rules/job { Job, JobNumber }
 import ../rules/products { Hundredths }
 import ../state
 import ../wording { Standing }
+import ./new_job_form { NewJobForm }
 
 pub data JobRow {
   number: Int,
@@ -45,6 +47,7 @@ pub fn job_row(book: Book, number: JobNumber, job: Job) -> JobRow {
 }
 
 view JobList() at "/" in Layout {
+  var is_adding = false
   live rows = state.book.jobs.map((number, job) => job_row(state.book, number, job))
   live columns = [
     column("customer", "Customer", cell_class: "wrap", also_shows: ["address"]),
@@ -62,7 +65,9 @@ view JobList() at "/" in Layout {
       <h1>"Jobs"</h1>
       <p>"Every string, checked for its coldest morning and its hottest afternoon."</p>
     </hgroup>
+    <button class="primary" on.click={@is_adding = true}><Icon name={icons.plus}/>"New job"</button>
   </header>
+  if @is_adding { <NewJobForm on.close={@is_adding = false}/> }
   <data_table.DataTable table={@table} label="Jobs" empty="There are no jobs yet.">
     view cell(row, field) {
       match field {

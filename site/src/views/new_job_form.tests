@@ -1,0 +1,38 @@
+import test_tabs { css, open_tab }
+import ./steps { fill }
+
+with test_tabs
+
+test "a job goes from a name and an address to strings that pass" {
+  tab = open_tab("/")
+  tab.click("New job")
+  tab.click("Start the job")
+  expect tab.count(css(".field-error")) == 2
+  tab.type(css("[name=customer]"), "Ada Byron")
+  fill(tab, "Site address", "1 Engine Rd")
+  tab.type(css("[name=panel]"), "Wattle 435")
+  tab.click("Start the job")
+  expect tab.address() == "/jobs/10" and tab.is_disabled("Add string")
+  expect tab.texts(css(".totals dd")) == ["No strings", "0.00 kW", "3 to 10", "0%"]
+
+  tab.click("Add face")
+  for (label, text) in [("Name", "Main"), ("gutter", "10"), ("slope", "4")] {
+    fill(tab, label, text)
+  }
+
+  tab.click("Save")
+  tab.click("Suggest strings")
+  tab.click("Use these strings")
+  expect tab.texts(css(".totals dd")) == ["Passes", "6.53 kW", "3 to 10", "131%"]
+}
+
+test "a second job for a customer doesn't add them again" {
+  tab = open_tab("/")
+  tab.click("New job")
+  fill(tab, "Site address", "The shack")
+  tab.type(css("[name=customer]"), "josie tran")
+  tab.press("enter")
+  expect tab.texts(css("h1")) == ["Josie Tran"]
+  tab.visit("/customers")
+  expect tab.count(css("tbody tr")) == 9
+}
