@@ -7,6 +7,7 @@ import ../rules/products { Kit }
 import ../state
 import ../wording
 import ./conditions_card { ConditionsCard }
+import ./job_header { JobHeader }
 import ./kit_card { KitCard }
 import ./roof_section { RoofSection }
 import ./strings_section { StringsSection }
@@ -22,12 +23,7 @@ view JobScreen(id: Int) at "/jobs/{id}" in Layout {
 }
 
 view JobSheet(number: JobNumber, job: Job, kit: Kit) {
-  <header>
-    <hgroup>
-      <h1>{state.book.customers.get(job.details.customer)?.name else ""}</h1>
-      <p>"Job {number} · {job.details.address}"</p>
-    </hgroup>
-  </header>
+  <JobHeader number={number} job={job} kit={kit}/>
   <Totals design={job.design} kit={kit}/>
   <div class="job-columns">
     <div class="stack job-main">
