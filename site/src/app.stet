@@ -9,6 +9,7 @@ import ./views/customer_list
 import ./views/job_list
 import ./views/job_sheet
 import ./views/product_list
+import ./views/settings
 import ./views/swap_screen
 
 pub view Layout(children: view()) {
@@ -29,6 +30,9 @@ pub view Layout(children: view()) {
         </a>
         <a href="/customers" aria-current={if @section == "customers" { "page" }}>
           <Icon name={icons.users}/>"Customers"
+        </a>
+        <a href="/settings" aria-current={if @section == "settings" { "page" }}>
+          <Icon name={icons.settings}/>"Settings"
         </a>
       </nav>
       <div class="row screen-only">
@@ -52,7 +56,17 @@ pub view Layout(children: view()) {
         </button>
       </div>
     </header>
-    <main class="flow">children()</main>
+    <main class="flow">
+      if state.is_unreadable {
+        <div class="alert danger row" role="alert">
+          "The book that's saved in this browser can't be read, so this is the sample."
+          <button class="link" on.click={state.download_unreadable()}>
+            "Download the unreadable book"
+          </button>
+        </div>
+      }
+      children()
+    </main>
     <dialog.ConfirmDialog/>
     <toasts.ToastList/>
     <tooltips.Tooltips/>

@@ -1,4 +1,5 @@
 // The book as it's saved in this browser. Every change goes through here, and can be undone.
+import browser
 import storage
 import extra/undo
 import ./rules/book { Book }
@@ -29,6 +30,11 @@ pub fn change<R: Owned>(make_change: pure fn(edit Book) -> R) -> ignorable R {
 
 pub fn redesign(number: JobNumber, make_change: pure fn(edit Design)) {
   change((edit saved) => saved.redesign(number, make_change))
+}
+
+pub fn download_unreadable() {
+  text = Storage.get(:unsent, "book") else return
+  Files.download(File([text], "unreadable-job-book.json"))
 }
 
 pub fn undo_change() {

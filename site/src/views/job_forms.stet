@@ -46,6 +46,7 @@ pub view InstallForm(number: JobNumber, passes: Bool, on.close) {
   }
 
   <FormDialog title="Mark job {number} as installed" on.close={on.close()}>
+    // allow(unchecked-edit): The form only suggests today, and replaces no saved date.
     <form on.submit={install(form)}>
       <p>"This locks its strings, and keeps a copy of its products' figures as they are now."</p>
       if not passes {

@@ -1,0 +1,108 @@
+// The usual temperatures and limits, and backups of the book.
+import browser
+import icons { Icon }
+import json
+import locale
+import uploads
+import widgets/dialog
+import widgets/toasts
+import ../app { Layout }
+import ../rules/book { Book }
+import ../rules/electrics { Conditions }
+import ../sample
+import ../state
+import ./conditions_card { ConditionsCard }
+
+view Settings() at "/settings" in Layout {
+  <title>"Settings"</title>
+  <header><h1>"Settings"</h1></header>
+  <div class="columns">
+    <ConditionsCard
+      title="New jobs start with"
+      conditions={state.book.usual}
+      on.change={set_usual(value)}
+    />
+    <section class="card stack">
+      <h2>"Backup"</h2>
+      <p>
+        "The book is kept only in this browser. Download a copy to keep it safe, or to move it to another device."
+      </p>
+      <div class="row">
+        <button class="primary" on.click={download_backup()}>
+          <Icon name={icons.download}/>"Download"
+        </button>
+        <RestoreButton/>
+      </div>
+    </section>
+    <section class="card stack">
+      <h2>"Start again"</h2>
+      <p>
+        "Either of these replaces every product, customer and job. The sample's products and people are invented."
+      </p>
+      <div class="row">
+        <button on.click={await replace_book(Book(), "an empty one")}>"Empty the book"</button>
+        <button on.click={await replace_book(sample.sample_book(), "the sample")}>
+          "Load the sample"
+        </button>
+      </div>
+    </section>
+  </div>
+}
+
+fn set_usual(conditions: Conditions) { state.change((edit book) => book.set_usual(conditions)) }
+
+fn download_backup() {
+  name = if locale.local_date(Clock.now()) is some(today) {
+    "job-book-{today}.json"
+  } else {
+    "job-book.json"
+  }
+
+  Files.download(File([json.encode(state.book)], name))
+}
+
+view RestoreButton() {
+  var chosen: Book? = none
+
+  action restore(file: File) {
+    restart if running
+
+    @chosen = if await Files.read_text(file) is some(text) {
+      json.try_decode<Book>(text)
+    } else {
+      none
+    }
+
+    if @chosen is none {
+      toasts.show("That file isn't a backup that can be read. Nothing has changed.", kind: :error)
+    }
+  }
+
+  // A task asks, since a question from the file field's own handler is withdrawn at once.
+  task offer_backup {
+    run while @chosen is not none
+
+    backup = copy (@chosen else return)
+    await replace_book(backup, "a backup of {backup.jobs.size.with_noun("job", "jobs")}")
+    @chosen = none
+  }
+
+  <uploads.FileButton
+    accept=".json"
+    multiple={false}
+    on.files={for file in value { restore(file) }}
+  >
+    "Restore from a file"
+  </uploads.FileButton>
+}
+
+fn replace_book(other: Book, description: Text) {
+  if await dialog.confirm(
+    "Replace this book with {description}?",
+    accept: "Replace",
+    is_destructive: true,
+  ) {
+    state.change((edit book) => book = copy other)
+    toasts.show("The book has been replaced.")
+  }
+}

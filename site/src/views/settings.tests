@@ -1,0 +1,67 @@
+import test_tabs { css, open_tab, role }
+import ./steps { fill }
+
+with test_tabs
+
+test "the usual conditions go to new jobs, and leave the others alone" {
+  tab = open_tab("/settings")
+  tab.click("Edit temperatures and limits")
+  fill(tab, "Coldest morning", "-20")
+  tab.click("Save")
+  tab.visit("/")
+  tab.click("New job")
+  fill(tab, "Site address", "Charlotte Pass")
+  tab.type(css("[name=customer]"), "The lodge")
+  tab.press("enter")
+  expect tab.texts(css(".conditions dd"))[0] == "-20.0 °C"
+  tab.visit("/jobs/3")
+  expect tab.texts(css(".conditions dd"))[0] == "-5.0 °C"
+}
+
+test "a backup carries the book to another device" {
+  tab = open_tab("/jobs/9")
+  tab.click("Take a panel from string 1")
+  tab.visit("/settings")
+  tab.click("Download")
+
+  phone = open_tab("/settings", browser: "phone")
+  phone.add_file("book.json", "application/json", tab.downloads()[0].body)
+  phone.type(css("input[type=file]"), "book.json")
+  expect phone.is_visible("Replace this book with a backup of 9 jobs?")
+  phone.click("Replace")
+  phone.visit("/jobs/9")
+  expect phone.value("Panels in string 1") == "13"
+}
+
+test "another kind of file changes nothing" {
+  tab = open_tab("/settings")
+  tab.add_file("other.json", "application/json", each(`{}`, "hello").bytes)
+  tab.type(css("input[type=file]"), "other.json")
+  expect tab.has_text(css(".toast"), "Nothing has changed.") and tab.is_disabled("Undo")
+}
+
+test "every screen of an empty book says so" {
+  tab = open_tab("/settings")
+  tab.click("Empty the book")
+  tab.click("Replace")
+  for (link, words) in [
+    ("Swap", "There are no products to swap yet."),
+    ("Customers", "There are no customers yet."),
+    ("Jobs", "There are no jobs yet."),
+  ] {
+    tab.click(role(:link, link))
+    expect tab.is_visible(words)
+  }
+
+  tab.click("New job")
+  tab.click("Go to the products")
+  expect tab.is_visible("There are no panels yet.")
+}
+
+test "a saved book that can't be read is reported, and can be rescued" {
+  tab = open_tab("/")
+  tab.store(:unsent, "book", "damaged")
+  tab.reload()
+  tab.click("Download the unreadable book")
+  expect tab.downloads()[0].body == "damaged".bytes
+}
