@@ -42,6 +42,13 @@
 .facts dt { color: var(--muted-foreground) }
 .facts dd { margin: 0; text-align: end; font-variant-numeric: tabular-nums }
 
+.sky {
+  border-radius: var(--radius);
+  background:
+    radial-gradient(18rem 12rem at 100% 0, var(--glow), transparent),
+    linear-gradient(var(--sky), var(--horizon));
+}
+
 .two-lines { display: grid; padding-block: 0.2rem }
 .two-lines small { color: var(--muted-foreground); font-weight: 400 }
 

@@ -150,6 +150,10 @@ const sketches: List<Sketch> = [
   },
 ]
 
+pub fn is_in(other: Book) -> Bool {
+  other.panels.any((_, theirs) => panels.any(panel => panel.name == theirs.name))
+}
+
 pub fn sample_book() -> Book {
   var made = Book(), ids = Map<Text, ProductId>()
   for panel in panels { ids[panel.name] = made.save_panel(none, panel) }

@@ -6,9 +6,11 @@ import ../app { Layout }
 import ../rules/book { Book }
 import ../rules/job { Job, JobNumber }
 import ../rules/products { Hundredths }
+import ../sample
 import ../state
 import ../wording { Standing }
 import ./new_job_form { NewJobForm }
+import ./shortages { Shortages }
 
 pub data JobRow {
   number: Int,
@@ -68,6 +70,13 @@ view JobList() at "/" in Layout {
     <button class="primary" on.click={@is_adding = true}><Icon name={icons.plus}/>"New job"</button>
   </header>
   if @is_adding { <NewJobForm on.close={@is_adding = false}/> }
+  <Shortages/>
+  if sample.is_in(state.book) {
+    <p class="muted">
+      "This book has invented products and people to try things on. "
+      <a href="/settings">"Start your own book"</a>
+    </p>
+  }
   <data_table.DataTable table={@table} label="Jobs" empty="There are no jobs yet.">
     view cell(row, field) {
       match field {

@@ -19,3 +19,23 @@ test "a job is found by its address" {
   wait(1s)
   expect tab.texts(css(".row-link")) == ["Harpreet Singh"]
 }
+
+test "a shortage is announced until its last quote has been swapped" {
+  tab = open_tab("/")
+  expect tab.texts(css(".shortage :is(h2, p)"))
+    == ["Banksia 440 is out of stock", "It's holding up 6 quotes."]
+  tab.click("See which survive a swap")
+  tab.click("Mallee 455")
+  tab.click("Swap 6 workable jobs")
+  tab.back()
+  expect tab.texts(css("h1")) == ["Jobs"] and tab.count(css(".shortage")) == 0
+}
+
+test "the sample is called one for as long as its products are there" {
+  tab = open_tab("/")
+  tab.click("Start your own book")
+  tab.click("Empty the book")
+  tab.click("Replace")
+  tab.back()
+  expect not tab.is_visible("Start your own book")
+}

@@ -5,10 +5,6 @@
   align-items: end;
   gap: 1.5rem 3%;
   padding: 1.75rem 1rem 1rem;
-  border-radius: var(--radius);
-  background:
-    radial-gradient(18rem 12rem at 100% 0, var(--glow), transparent),
-    linear-gradient(var(--sky), var(--horizon));
 }
 
 figure { width: var(--share); margin: 0 }
