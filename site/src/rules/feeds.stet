@@ -3,9 +3,6 @@ import ./design { InputIndex, Length }
 import ./electrics { Conditions }
 import ./products { Kit }
 
-// A bit for each of the inverter's inputs.
-pub type InputSet = Int
-
 // The equal strings that are in parallel on one input.
 pub data Feed { input: InputIndex, strings: Int, length: Length }
 
@@ -15,7 +12,8 @@ pub data Way { feeds: List<Feed> = [], strings: Int = 0, unevenness: Int = 0 }
 // The way with the fewest strings, and then the most even, for each number of panels.
 pub type Ways = Map<Int, Way>
 
-// Returns the ways to wire up to `most` panels for each InputSet, which use every input in it.
+// Returns the ways to wire up to `most` panels for each set of inputs, using all that are in it. A
+// set's position in the list has a bit for each of its inputs.
 pub fn ways(kit: Kit, conditions: Conditions, most: Int) -> List<Ways> {
   var nothing = Ways()
   nothing[0] = Way {}

@@ -2,7 +2,7 @@
 // word, so the search itself needs no proof.
 import ./design { Design, FaceId, PanelString }
 import ./electrics
-import ./feeds { Feed, InputSet }
+import ./feeds { Feed }
 import ./products { Kit }
 
 // What's wrong with a plan, from most to least important.
@@ -18,10 +18,10 @@ data Cost {
 
 Cost is Ordered
 
-data Plan { cost: Cost = Cost {}, feeds: List<(FaceId, Feed)> = [] }
+data Plan { panels: Int = 0, cost: Cost = Cost {}, feeds: List<(FaceId, Feed)> = [] }
 
-// The cheapest plan for each set of inputs that it uses and number of panels that it has.
-type Plans = Map<(InputSet, Int), Plan>
+// The cheapest plan for each number of panels, of those that use one set of inputs.
+type Plans = Map<Int, Plan>
 
 // Restrings a design with as near to `wanted` panels as can pass, or the fewer of two that are as
 // near. Returns none if not even one string can pass.
@@ -53,57 +53,68 @@ fn best_plan(design: Design, kit: Kit, wanted: Int) -> Plan? {
   most = wanted + max(electrics.shortest_string(kit, design.conditions), products.max_sockets)
   ways = feeds.ways(kit, design.conditions, most)
 
-  var plans = Plans()
-  plans[(0, 0)] = Plan {}
-  for id, _ in design.faces { plans = add_face(plans, design, kit, id, ways, most) }
-
-  var best: ((Int, Int, Cost), Plan)? = none
-  for (_, panels), plan in plans {
-    rank = ((panels - wanted).abs(), panels, plan.cost)
-    if panels == 0 or (best is some((best_rank, _)) and best_rank <= rank) { continue }
-    best = (rank, plan)
+  var by_inputs = List.filled(ways.size, Plans())
+  by_inputs[0][0] = Plan {}
+  for id, _ in design.faces {
+    by_inputs = combine(by_inputs, ways.map(choices => face_plans(design, kit, id, choices)), most)
   }
 
-  best?.1
+  by_inputs
+    .flat_map(plans => plans.values())
+    .filter(plan => plan.panels > 0)
+    .min_by(plan => ((plan.panels - wanted).abs(), plan.panels, plan.cost))
 }
 
-// Extends each plan with every way to wire one more face to the inputs that it has left.
-fn add_face(
-  plans: Plans,
-  design: Design,
-  kit: Kit,
-  id: FaceId,
-  ways: [feeds.Ways],
-  most: Int,
-) -> Plans {
+// Prices each of the ways that one face has room for.
+fn face_plans(design: Design, kit: Kit, id: FaceId, ways: feeds.Ways) -> Plans {
   face = design.faces[id]
   (room, had) = (face.room(kit.panel), design.panels_on(id))
   old_inputs =
     design.strings.values().filter(string => string.face == id).map(string => string.input)
 
-  var extended = Plans()
-  for inputs, choices in ways {
-    for panels, way in choices {
-      if panels > room { continue }
-      added = Cost {
-        moved: (panels - had).abs(),
-        shade: panels * face.direction.shade,
-        strings: way.strings,
-        rewired: way.feeds.count(feed => not old_inputs.has(feed.input)),
-        unevenness: way.unevenness,
-      }
+  var plans = Plans()
+  for panels, way in ways {
+    if panels > room { continue }
+    cost = Cost {
+      moved: (panels - had).abs(),
+      shade: panels * face.direction.shade,
+      strings: way.strings,
+      rewired: way.feeds.count(feed => not old_inputs.has(feed.input)),
+      unevenness: way.unevenness,
+    }
 
-      for (used, total), plan in plans {
-        if (used & inputs) != 0 or total + panels > most { continue }
-        key = (used | inputs, total + panels)
-        cost = plan.cost.plus(added)
-        if extended.get(key) is some(rival) and rival.cost <= cost { continue }
-        extended[key] = Plan { cost, feeds: plan.feeds + way.feeds.map(feed => (id, feed)) }
+    plans[panels] = Plan { panels, cost, feeds: way.feeds.map(feed => (id, feed)) }
+  }
+
+  plans
+}
+
+// Joins the plans so far to one more face's, wherever they share no input. Each list has an item
+// for every set of inputs, as in `feeds.ways`.
+fn combine(so_far: [Plans], next_face: [Plans], most: Int) -> List<Plans> {
+  var joined = List.filled(so_far.size, Plans())
+  for inputs, additions in next_face {
+    for used, plans in so_far {
+      if (used & inputs) == 0 {
+        keep_cheapest(edit joined[used | inputs], plans, additions, most)
       }
     }
   }
 
-  extended
+  joined
+}
+
+fn keep_cheapest(edit joined: Plans, plans: Plans, additions: Plans, most: Int) {
+  for _, plan in plans {
+    for _, added in additions {
+      panels = plan.panels + added.panels
+      if panels > most { continue }
+
+      cost = plan.cost.plus(added.cost)
+      if joined.get(panels) is some(rival) and rival.cost <= cost { continue }
+      joined[panels] = Plan { panels, cost, feeds: plan.feeds + added.feeds }
+    }
+  }
 }
 
 fn Cost.plus(self, other: Cost) -> Cost {

@@ -1,0 +1,44 @@
+// The page at the largest sizes that one installer would reach.
+import json
+import test_tabs { BrowserTab, css, open_tab }
+import ./rules/book { Book }
+import ./rules/fixtures { book_with, day, design_of }
+import ./rules/job { JobNumber }
+import ./rules/products { Input, Inverter, Panel }
+
+with test_tabs
+
+fn open_with(saved: Book, address: Str) -> BrowserTab {
+  tab = open_tab(address)
+  tab.store(:unsent, "book", json.encode(saved))
+  tab.reload()
+  tab
+}
+
+test "a swap is tried on the hundred quotes in a book of a thousand jobs" {
+  set_time_limit(120s)
+  var large = book_with(List.filled(1000, design_of([16, 12], [(1, 0, 13), (2, 1, 8)])))
+  for number in 1..=900 { large.install(JobNumber(number), day) }
+  for _ in 0..20 { large.save_panel(none, Panel { ..fixtures.panel, voc: 50 }) }
+
+  tab = open_with(large, "/swap")
+  tab.click("Swap 100 workable jobs")
+  expect tab.has_text(css(".toast"), "Swapped 100 jobs")
+}
+
+test "a 100 kW roof with six inputs gets its strings" {
+  set_time_limit(120s)
+  var large = book_with([design_of([90, 90, 80, 70], [(1, 0, 10)])])
+  inputs = List.filled(6, Input { max_amps: 40, sockets: 3 })
+  large.save_inverter(fixtures.inverter_id, Inverter {
+    ..fixtures.inverter,
+    max_volts: 1000,
+    inputs,
+  })
+
+  tab = open_with(large, "/jobs/1")
+  tab.click("Suggest strings")
+  tab.type("Panels wanted", "250")
+  tab.click("Use these strings")
+  expect tab.texts(css(".totals dd"))[..2] == ["Passes", "100.00 kW"]
+}
