@@ -3,10 +3,11 @@ import router
 import text_search
 import widgets/combobox
 import ../rules/design { Design }
+import ../rules/electrics { Coldest, Conditions }
 import ../rules/job { Customer, Details, Job, ProductId }
-import ../rules/products { Name }
+import ../rules/products { Name, Volts }
 import ../state
-import ./forms { Field, FormButtons, FormDialog }
+import ./forms { Field, FormButtons, FormDialog, Measure }
 import ./kit_card { InverterOptions, PanelOptions }
 
 pub view NewJobForm(on.close) {
@@ -23,6 +24,7 @@ pub view NewJobForm(on.close) {
         <a class="button primary" href="/products">"Go to the products"</a>
       </div>
     } else {
+      // allow(unchecked-edit): The usual figures are only suggestions for a job that's being added.
       <form on.submit={start_quote(form)}>
         <Field label="Customer" hint="Pick one, or type a new name.">
           <combobox.Combobox
@@ -40,6 +42,12 @@ pub view NewJobForm(on.close) {
         <div class="pairs">
           <Field label="Panel"><select name="panel"><PanelOptions/></select></Field>
           <Field label="Inverter"><select name="inverter"><InverterOptions/></select></Field>
+          <Measure label="Coldest morning" unit="°C" hint="The site's record low.">
+            <input name="coldest" value={state.book.usual.coldest}/>
+          </Measure>
+          <Measure label="Site voltage limit" unit="V">
+            <input name="max_volts" inputmode="numeric" value={state.book.usual.max_volts}/>
+          </Measure>
         </div>
         <FormButtons accept="Start the job" on.cancel={on.close()}/>
       </form>
@@ -47,11 +55,19 @@ pub view NewJobForm(on.close) {
   </FormDialog>
 }
 
-fn start_quote(customer: Name, address: Name, panel: ProductId, inverter: ProductId) {
+fn start_quote(
+  customer: Name,
+  address: Name,
+  panel: ProductId,
+  inverter: ProductId,
+  coldest: Coldest,
+  max_volts: Volts,
+) {
   added = state.change((edit book) => {
     id = book.customer_named(customer) else book.save_customer(none, Customer { name: customer })
     details = Details { customer: id, address }
-    book.add_quote(Job { details, panel, inverter, design: Design { conditions: book.usual } })
+    conditions = Conditions { ..book.usual, coldest, max_volts }
+    book.add_quote(Job { details, panel, inverter, design: Design { conditions } })
   })
 
   if added is some(number) { router.push("/jobs/{number}") }

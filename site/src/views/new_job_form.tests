@@ -36,3 +36,17 @@ test "a second job for a customer doesn't add them again" {
   tab.visit("/customers")
   expect tab.count(css("tbody tr")) == 9
 }
+
+test "a job starts with its own site's cold and limit" {
+  tab = open_tab("/")
+  tab.click("New job")
+  for (label, text) in [
+    ("Site address", "Perisher"), ("Coldest", "-19.5"), ("voltage limit", "1000"),
+  ] {
+    fill(tab, label, text)
+  }
+
+  tab.type(css("[name=customer]"), "The lodge")
+  tab.press("enter")
+  expect tab.texts(css(".conditions dd")) == ["-19.5 °C", "75.0 °C", "1000 V", "× 1.25"]
+}
