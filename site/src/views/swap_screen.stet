@@ -24,7 +24,10 @@ view SwapScreen(
 ) at "/swap" in Layout {
   // This is chosen once, so that swapping the last job doesn't jump to another product.
   var at_first = likeliest_to_swap(state.book)
-  live replaced = if @from is none { @at_first } else { @from }
+
+  // An old link may name a product that has gone.
+  live replaced =
+    state.book.listings().min_by(product => (@from != product.id, @at_first != product.id))?.id
 
   <title>"Swap a product"</title>
   <header>
@@ -66,7 +69,7 @@ view Trial(from: ProductId, edit to: ProductId?, leeway: Leeway) {
     .map(number => job_list.job_row(state.book, number, state.book.jobs[number]))
   live strung = @quotes.filter(row => row.panels > 0)
   live columns = [
-    column("customer", "Customer", cell_class: "wrap"),
+    column("customer", "Customer"),
     column("number", "Job"),
     column("panels", "Panels"),
   ]
@@ -75,10 +78,20 @@ view Trial(from: ProductId, edit to: ProductId?, leeway: Leeway) {
   live selected =
     @strung.filter(row => @table.selected.has("{row.number}")).map(row => JobNumber(row.number))
 
-  live candidates = state.book.alternatives_to(from)
-  live chosen = @candidates.min_by(other => (@to != other.id, not other.is_in_stock))?.id
+  live chosen =
+    state.book.alternatives_to(from).min_by(other => (@to != other.id, not other.is_in_stock))?.id
 
-  task select_every_job { @table.select_all() }
+  live row_ids = @strung.map(row => "{row.number}")
+  var seen = List<Text>()
+
+  // A job is selected when it joins the list, whether that's at the start or after an Undo.
+  task select_newcomers {
+    restart on @row_ids
+
+    newcomers = @row_ids.filter(id => not @seen.has(id) and not @table.selected.has(id))
+    for id in newcomers { @table.toggle_row(id, false) }
+    @seen = @row_ids
+  }
 
   <div class="columns choices">
     <div class="stack">
@@ -97,31 +110,50 @@ view Trial(from: ProductId, edit to: ProductId?, leeway: Leeway) {
         }
       </small>
     </div>
-    <div class="stack">
-      <h2>"Replace it with"</h2>
-      if @candidates.is_empty() {
-        <p class="empty">"Add another product of this kind to try."</p>
-      }
-      <div class="candidates">
-        for other in @candidates {
-          <button
-            class="plain candidate"
-            aria-label={other.name}
-            aria-pressed={@chosen == other.id}
-            on.click={@to = other.id}
-          >
-            <b>
-              {other.name} if not other.is_in_stock {
-                " " <span class="badge warning">"Out of stock"</span>
-              }
-            </b>
-            <Tally swap={Swap { from, to: other.id, leeway }} numbers={@selected}/>
-          </button>
-        }
-      </div>
-    </div>
+    <Candidates
+      from={from}
+      chosen={@chosen}
+      leeway={leeway}
+      numbers={@selected}
+      on.choose={@to = value}
+    />
   </div>
   if @chosen is some(replacement) and not @strung.is_empty() {
     <SwapResults swap={Swap { from, to: replacement, leeway }} numbers={@selected}/>
   }
+}
+
+view Candidates(
+  from: ProductId,
+  chosen: ProductId?,
+  leeway: Leeway,
+  numbers: [JobNumber],
+  on.choose: ProductId,
+) {
+  live candidates = state.book.alternatives_to(from)
+
+  <div class="stack">
+    <h2>"Replace it with"</h2>
+    if @candidates.is_empty() {
+      <p class="empty">"Add another product of this kind to try."</p>
+    }
+    <div class="candidates">
+      for other in @candidates {
+        <button
+          class="plain candidate"
+          aria-label={other.name}
+          aria-pressed={chosen == other.id}
+          on.click={on.choose(other.id)}
+        >
+          <b>
+            {other.name}
+            if not other.is_in_stock {
+              " " <span class="badge warning">"Out of stock"</span>
+            }
+          </b>
+          <Tally swap={Swap { from, to: other.id, leeway }} numbers={numbers}/>
+        </button>
+      }
+    </div>
+  </div>
 }

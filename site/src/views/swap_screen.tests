@@ -59,3 +59,33 @@ test "an inverter can be swapped too, and an oversized array is pointed out" {
   expect tab.texts(css(".oversize"))
     == ["The array is 157% of the inverter's rating, over the usual 133%."]
 }
+
+test "a link to a product that has gone falls back to one that's there" {
+  tab = open_tab("/swap?from=999&to=998")
+  expect piles(tab)[2] == "Harpreet Singh"
+}
+
+test "undoing a swap puts its jobs back in their piles" {
+  tab = open_tab("/swap")
+  before = piles(tab)
+  tab.click("Swap 5 workable jobs")
+  tab.click("Undo")
+  expect piles(tab) == before
+}
+
+test "a job gets the strings that its card showed" {
+  tab = open_tab("/swap")
+  expect tab.texts(css(".pile-restring article:nth-of-type(2) dd"))[..3]
+    == ["12 (A) → 10 (A)", "6 (B)", "5 (C) → 7 (C)"]
+  tab.click("Swap job 5")
+  tab.visit("/jobs/5")
+  expect tab.texts(css("figcaption small")) == ["10 of 12 places", "6 of 8 places", "7 of 8 places"]
+}
+
+test "a quote with no strings isn't called fine" {
+  tab = open_tab("/jobs/4")
+  tab.click("Remove string 1")
+  tab.visit("/swap")
+  expect not tab.texts(css(".outcome a")).has("Pat O'Brien")
+  expect tab.has_text(css(".left-out"), "Left out for having no strings: 1 quote.")
+}
