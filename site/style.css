@@ -32,10 +32,11 @@
 @media screen { .print-only { display: none } }
 
 .stack > p, form > p { margin: 0 }
+section.stack > header { margin: 0 }
 .alert { max-width: none }
 
 .form-dialog { width: 36rem }
-.form-dialog .apart { margin-right: auto }
+.form-dialog .apart { align-self: center; margin-right: auto }
 .pairs { display: grid; grid-template-columns: repeat(2, minmax(0, 1fr)); gap: 0.9rem 1rem; align-items: start }
 
 .facts { display: grid; grid-template-columns: auto auto; gap: 0.35rem 1rem; align-items: baseline; margin: 0 }

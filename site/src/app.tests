@@ -7,3 +7,29 @@ test "an unknown address leads back to the jobs" {
   tab.click("Back to the jobs")
   expect tab.texts(css("h1")) == ["Jobs"]
 }
+
+const screens: List<Text> = [
+  "/", "/jobs/1", "/jobs/5", "/swap", "/products", "/customers", "/settings",
+]
+
+test "every screen fits a phone" {
+  set_time_limit(120s)
+  tab = open_tab("/")
+  tab.resize(360, 740)
+  for screen in screens {
+    tab.visit(screen)
+    expect not tab.overflows_horizontally(css("html"))
+  }
+}
+
+test "clicking and typing at random breaks nothing" {
+  set_time_limit(240s)
+  tab = open_tab("/")
+  for screen in screens {
+    tab.visit(screen)
+    tab.run_random_steps(20)
+  }
+
+  tab.visit("/")
+  expect not tab.is_visible("Download the unreadable book")
+}

@@ -56,7 +56,7 @@ view Totals(design: Design, kit: Kit) {
       <dt>"Array of {wording.panels(design.panel_count())}"</dt>
       <dd>"{wording.array_kilowatts(design, kit)} kW"</dd>
     </div>
-    <div><dt>"Panels allowed in a string"</dt><dd>{wording.lengths_allowed(design, kit)}</dd></div>
+    <div><dt>"String length allowed"</dt><dd>{wording.lengths_allowed(design, kit)}</dd></div>
     <div><dt>"Array to inverter"</dt><dd>"{wording.array_percent(design, kit)}%"</dd></div>
   </dl>
   if wording.oversize_note(design, kit) is some(note) {

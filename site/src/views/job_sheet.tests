@@ -7,6 +7,13 @@ test "a job shows each string's voltages and current, and the working" {
   expect tab.texts(css(".totals dd")) == ["Passes", "6.60 kW", "4 to 14", "132%"]
   expect tab.texts(css(".working b"))
     == ["42.355 V", "14 panels", "28.044 V", "4 panels", "17.375 A"]
+  expect tab.texts(css(".working small")) == [
+    "39.40 V × (1 + 0.25% × 30.0 °C below 25)",
+    "600 V ÷ 42.355 V, rounded down",
+    "32.80 V × (1 − 0.29% × 50.0 °C above 25)",
+    "90 V ÷ 28.044 V, rounded up",
+    "13.90 A × 1.25",
+  ]
 
   // Eight panels give 224.352 V and 338.84 V, which are both rounded toward their limits.
   expect tab.texts(css(".figures b"))

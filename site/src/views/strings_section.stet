@@ -45,15 +45,15 @@ pub view StringsSection(number: JobNumber, job: Job, kit: Kit) {
               kit={kit}
               on.change={replace_string(number, label, value)}
             />
-            <button
-              class="icon ghost"
-              aria-label="Remove string {label}"
-              data-tip="Remove"
-              on.click={remove_string(number, label)}
-            >
-              <Icon name={icons.trash_2}/>
-            </button>
           </div>
+          <button
+            class="icon ghost screen-only"
+            aria-label="Remove string {label}"
+            data-tip="Remove"
+            on.click={remove_string(number, label)}
+          >
+            <Icon name={icons.trash_2}/>
+          </button>
         }
       </StringCard>
     }

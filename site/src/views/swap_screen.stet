@@ -70,8 +70,8 @@ view Trial(from: ProductId, edit to: ProductId?, leeway: Leeway) {
   live strung = @quotes.filter(row => row.panels > 0)
   live columns = [
     column("customer", "Customer"),
-    column("number", "Job"),
-    column("panels", "Panels"),
+    column("number", "Job", width: 64),
+    column("panels", "Panels", width: 84),
   ]
   live table =
     data_table.table(@strung, row => "{row.number}", @columns, is_paged: false, selectable: true)

@@ -1,7 +1,7 @@
 // The sums behind a job's figures, set out so that they can be checked with a calculator.
 import ../rules/design { Design }
 import ../rules/electrics
-import ../rules/products { Kit }
+import ../rules/products { Coefficient, Kit }
 import ../wording
 
 pub view Working(design: Design, kit: Kit) {
@@ -12,13 +12,13 @@ pub view Working(design: Design, kit: Kit) {
   <section class="card stack working">
     <h2>"The working"</h2>
     <Sum title="One panel, coldest" answer="{cold} V">
-      "{panel.voc} V × (1 + {panel.voc_coefficient}% × ({conditions.coldest} − 25))"
+      "{panel.voc} V × (1 + {percent(panel.voc_coefficient)} × {25 - conditions.coldest} °C below 25)"
     </Sum>
     <Sum title="Longest string" answer={wording.panels(electrics.longest_string(kit, conditions))}>
       "{electrics.volt_limit(kit, conditions)} V ÷ {cold} V, rounded down"
     </Sum>
     <Sum title="One panel, hottest" answer="{hot} V">
-      "{panel.vmp} V × (1 + {panel.vmp_coefficient}% × ({conditions.hottest} − 25))"
+      "{panel.vmp} V × (1 − {percent(panel.vmp_coefficient)} × {conditions.hottest - 25} °C above 25)"
     </Sum>
     <Sum
       title="Shortest string"
@@ -41,6 +41,8 @@ view Sum(title: Str, answer: Str, children: view()) {
     <small class="muted">children()</small>
   </div>
 }
+
+fn percent(coefficient: Coefficient) -> Text { "{without_zeros("{-coefficient}")}%" }
 
 fn without_zeros(decimal: Str) -> Text {
   var digits = decimal
