@@ -34,6 +34,11 @@ fn panels_along(span: Metres, side: products.Millimetres) -> Size {
 
 // The panels all stand in portrait, unless more of them fit in landscape.
 pub fn Face.grid(self, panel: Panel) -> Grid {
+  // No panel overhangs the face.
+  spec across = if result.is_portrait { panel.width } else { panel.length }
+  spec upward = if result.is_portrait { panel.length } else { panel.width }
+  claim result.columns * across <= @width.units * 10 and result.rows * upward <= @slope.units * 10
+
   portrait = Grid {
     columns: panels_along(@width, panel.width),
     rows: panels_along(@slope, panel.length),

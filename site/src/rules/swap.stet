@@ -33,6 +33,7 @@ pub fn Swap.apply(self, edit book: Book, number: JobNumber) -> Bool {
   // A swap never leaves a job with a string that fails, and never touches another job.
   claim if result {
     book.jobs.get(number) is some(job)
+      and job.awaits(@to)
       and book.kit_for(job) is some(kit)
       and job.design.all_pass(kit)
   } else {
