@@ -39,3 +39,11 @@ test "the sample is called one for as long as its products are there" {
   tab.back()
   expect not tab.is_visible("Start your own book")
 }
+
+test "an inverter that runs out holds up its quotes too" {
+  tab = open_tab("/products")
+  tab.click("Kestrel 5K is in stock")
+  tab.visit("/")
+  expect tab.texts(css("tbody tr > :nth-child(5)"))[0] == "Awaiting stock"
+  expect tab.texts(css(".shortage p")) == ["It's holding up 6 quotes.", "It's holding up 4 quotes."]
+}

@@ -89,3 +89,23 @@ test "a quote with no strings isn't called fine" {
   expect not tab.texts(css(".outcome a")).has("Pat O'Brien")
   expect tab.has_text(css(".left-out"), "Left out for having no strings: 1 quote.")
 }
+
+test "a replacement's bar has a piece for each job, and follows the leeway" {
+  tab = open_tab("/swap")
+  pieces = ["fine", "restring", "unworkable"].map(
+    pile => Int(tab.count(css("[aria-pressed=true] .piece-{pile}")))
+  )
+  expect pieces == [2, 3, 1]
+  tab.type("Each job may gain or lose", "1 panel")
+  expect tab.texts(css(".tally"))[0] == "2 fine · 4 to restring · 0 unworkable"
+}
+
+test "a card says why the old strings fail, and draws the new ones" {
+  tab = open_tab("/swap")
+  card = ".pile-restring article:first-of-type"
+  expect tab.texts(css("{card} .why")) == [
+    "String 1 fails as quoted. On the coldest morning it's over the inverter's 600 V limit, which allows 10 panels.",
+  ]
+  expect tab.count(css("{card} .wire-2 .module")) == 7 and tab.count(css("{card} .failing")) == 0
+  expect tab.count(css(".pile-unworkable .failing .module")) == 9
+}
