@@ -1,5 +1,7 @@
+import random
 import ./fixtures { design_of }
-import ./products { Hundredths, Input }
+import ./products { Hundredths, Input, Inverter, Panel }
+import ./roof { Direction }
 
 fn strings_for(design: Design, wanted: Int, kit: Kit = fixtures.kit) -> List<(Int, Int, Int)> {
   suggested = suggest(design, kit, wanted) else return []
@@ -45,23 +47,92 @@ test "a commercial roof with six inputs is planned" {
   expect strings_for(design_of([60, 60, 50, 45], []), 200, kit).sum(string => string.2) == 200
 }
 
-// Tries everything that each input could be given, and asks only the check which of them pass.
-fn passing_totals(design: Design, kit: Kit, input: Int) -> List<Int> {
-  if not design.strings.is_empty() and not design.all_pass(kit) { return [] }
-  if input == kit.inverter.inputs.size { return [design.panel_count()] }
+fn kit_with(inputs: List<Input>, min_volts: Int = 100) -> Kit {
+  Kit { ..fixtures.kit, inverter: Inverter { ..fixtures.inverter, inputs, min_volts } }
+}
 
-  var totals = passing_totals(design, kit, input + 1)
+test "an input with three sockets takes three strings" {
+  kit = kit_with([Input { max_amps: 40, sockets: 3 }])
+  expect strings_for(design_of([30], []), 30, kit) == [(1, 0, 10), (1, 0, 10), (1, 0, 10)]
+}
+
+test "every socket of every input can be filled" {
+  (inputs, sockets) = (each(1..=6), each(1..=8))
+  kit = kit_with(List.filled(inputs, Input { max_amps: 100, sockets }), min_volts: 300)
+  var design = design_of(List.filled(inputs, 90), [])
+  design.conditions.max_volts = 500
+
+  // Between 300 V hot and 500 V cold, a string has just 11 panels.
+  expect strings_for(design, 999, kit).map(string => string.2) == List.filled(inputs * sockets, 11)
+}
+
+test "the shortest string is suggested, however few panels are wanted" {
+  (min_volts, shortest) = each((200, 8), (360, 13))
+  kit = kit_with([Input { max_amps: 20 }], min_volts: min_volts)
+  expect strings_for(design_of([20], []), each(1, 3), kit) == [(1, 0, shortest)]
+}
+
+test "eight strings in parallel all gain a panel, if that's nearer" {
+  kit = kit_with([Input { max_amps: 100, sockets: 8 }], min_volts: 20)
+  var design = design_of([60], [])
+  design.faces[FaceId(1)].slope = 3.6
+  expect strings_for(design, 101, kit) == List.filled(8, (1, 0, 13))
+}
+
+test "the fewer of two counts that are as near is suggested" {
+  kit = kit_with([Input { max_amps: 25, sockets: 2 }])
+  expect strings_for(design_of([20], []), 15, kit) == [(1, 0, 7), (1, 0, 7)]
+}
+
+test "a string has up to 99 panels, though its voltage would allow more" {
+  var kit = kit_with([Input { max_amps: 20 }])
+  kit.panel = Panel { ..fixtures.panel, voc: 4, vmp: 3.3, width: 300 }
+  expect strings_for(design_of([90], []), 120, kit) == [(1, 0, 99)]
+}
+
+// Tries everything that each input could be given, and asks only the check which of them pass. No
+// inverter here allows a string of 15, and adding a string never mends a wiring that fails.
+fn passing_wirings(design: Design, kit: Kit, input: Int = 0) -> List<Design> {
+  if input == kit.inverter.inputs.size {
+    return if design.strings.is_empty() { [] } else { [design] }
+  }
+
+  var wirings = passing_wirings(design, kit, input: input + 1)
   for face, _ in design.faces {
-    for panels in 1..=7 {
+    for panels in 1..15 {
       var tried = copy design
-      for _ in 0..2 {
+      loop {
         tried.strings[tried.strings.size + 1] = PanelString { face, input, panels }
-        totals += passing_totals(tried, kit, input + 1)
+        if not tried.all_pass(kit) { break }
+        wirings += passing_wirings(tried, kit, input: input + 1)
       }
     }
   }
 
-  totals
+  wirings
+}
+
+// The order of preference that README.md gives, with the best wiring lowest.
+fn rank(wiring: Design, quoted: Design, wanted: Int) -> List<Int> {
+  (now, was) = (wiring.strings.values(), quoted.strings.values())
+  total = now.sum(string => string.panels)
+  moved = quoted.faces.keys().sum(face => (wiring.panels_on(face) - quoted.panels_on(face)).abs())
+  from_north = now.sum(string => {
+    bearing = quoted.faces[string.face].direction.bearing
+    string.panels * min(bearing, 360 - bearing)
+  })
+
+  rewired =
+    now.filter(string => not was.any(had => had.input == string.input and had.face == string.face))
+  inputs_rewired = Set.of(rewired.map(string => string.input)).size
+  unevenness = now.sum(string => string.panels * string.panels)
+  [(total - wanted).abs(), total, moved, from_north, now.size, inputs_rewired, unevenness]
+}
+
+fn expect_the_best(design: Design, kit: Kit, wanted: Int) {
+  wirings = passing_wirings(Design { ..design, strings: Map() }, kit)
+  expect suggest(design, kit, wanted).map(found => rank(found, design, wanted))
+    == wirings.map(wiring => rank(wiring, design, wanted)).min()
 }
 
 type Room = Int where 0 <= it <= 12
@@ -70,7 +141,7 @@ type Limit = Int where 150 <= it <= 320
 type Wanted = Int where 1 <= it <= 30
 type Few<T> = List<T> where 1 <= it.size <= 3
 
-test "the suggestion is as near as trying every wiring gets" (
+test "on a small roof, the suggestion is as good as trying every wiring gets" (
   rooms: Few<Room>,
   inputs: Few<(Rating, Bool)>,
   limit: Limit,
@@ -83,7 +154,26 @@ test "the suggestion is as near as trying every wiring gets" (
     sockets: if is_double { 2 } else { 1 },
   })
 
-  totals = passing_totals(design, kit, 0).filter(total => total > 0)
-  nearest = totals.min_by(total => ((total - wanted).abs(), total))
-  expect suggest(design, kit, wanted).map(found => found.panel_count()) == nearest
+  expect_the_best(design, kit, wanted)
+}
+
+// A seed spreads the figures evenly, where generated ones would mostly be too small to wire.
+test "and so it is with many sockets, long strings and a quote to keep near" (seed: u32) {
+  var dice = random.new(seed)
+  rooms = List.filled_by(1 + dice.below(3), _ => dice.below(60))
+  inputs = List.filled_by(1 + dice.below(2), _ => Input {
+    max_amps: Hundredths(10 + dice.below(110)),
+    sockets: 1 + dice.below(8),
+  })
+
+  quoted = List.filled_by(
+    dice.below(4),
+    _ => (1 + dice.below(rooms.size), dice.below(3), 1 + dice.below(14)),
+  )
+  var design = design_of(rooms, quoted)
+  for _, edit face in design.faces { face.direction = Direction.all[dice.below(8)] }
+
+  shortest = 1 + dice.below(13)
+  design.conditions.max_volts = 43 * (shortest + dice.below(4))
+  expect_the_best(design, kit_with(inputs, min_volts: 28 * shortest), 1 + dice.below(70))
 }
