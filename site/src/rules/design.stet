@@ -64,6 +64,11 @@ fn Design.matches_parallel(self, string: PanelString) -> Bool {
 pub fn Design.faults(self, kit: Kit, string: PanelString) -> List<Fault> {
   claim result.has(:over_voltage) == electrics.exceeds_any_limit(string.panels, kit, @conditions)
   claim result.has(:under_voltage) == electrics.sags_when_hot(string.panels, kit, @conditions)
+  claim result.has(:no_such_input) == (string.input >= kit.inverter.inputs.size)
+  claim result.has(:over_current) == @overloads(kit, string.input)
+  claim result.has(:too_few_sockets) == @lacks_sockets(kit, string.input)
+  claim result.has(:mismatched_parallel) == not @is_like_its_parallels(string)
+  claim result.has(:no_room) == not @fits_on(kit, string.face)
 
   var faults = List<Fault>()
   limit = ExactVolts(electrics.volt_limit(kit, @conditions))
@@ -84,7 +89,7 @@ pub fn Design.faults(self, kit: Kit, string: PanelString) -> List<Fault> {
 }
 
 pub fn Design.passes(self, kit: Kit, string: PanelString) -> Bool {
-  claim if result { @is_safe(kit, string) }
+  claim result == @is_safe(kit, string)
 
   // Whatever temperature was entered, the datasheet's own voltages can't add up past the
   // inverter's.
@@ -97,22 +102,48 @@ pub fn Design.passes(self, kit: Kit, string: PanelString) -> Bool {
 
 // A design with no strings hasn't passed anything.
 pub fn Design.all_pass(self, kit: Kit) -> Bool {
-  claim if result {
-    every _, string in @strings { @is_safe(kit, string) }
-  }
+  claim result == (@strings.size > 0 and every _, string in @strings { @is_safe(kit, string) })
 
   not @strings.is_empty() and @strings.all((_, string) => @passes(kit, string))
 }
 
-// What a pass promises: the string is within every voltage limit when cold, its input can take the
-// current, and all of its panels fit on its own face beside the others there.
+// Every rule that a string has to meet. These are stated apart from the check, so that a slip in
+// that can't make its claims true.
 pub spec fn Design.is_safe(self, kit: Kit, string: PanelString) -> Bool {
-  amps = @strings_on(string.input) * (kit.panel.isc.units * @conditions.current_factor.units)
   not electrics.exceeds_any_limit(string.panels, kit, @conditions)
-    and kit.inverter.inputs.get(string.input) is some(input)
-    and amps <= input.max_amps.units * 100
-    and @faces.get(string.face) is some(face)
-    and @panels_on(string.face) <= face.room(kit.panel)
+    and not electrics.sags_when_hot(string.panels, kit, @conditions)
+    and string.input < kit.inverter.inputs.size
+    and not @overloads(kit, string.input)
+    and not @lacks_sockets(kit, string.input)
+    and @is_like_its_parallels(string)
+    and @fits_on(kit, string.face)
+}
+
+pub spec fn Design.wired_to(self, input: InputIndex) -> Int {
+  @strings.values().count(string => string.input == input)
+}
+
+pub spec fn Design.laid_on(self, face: FaceId) -> Int {
+  @strings.values().filter(string => string.face == face).sum(string => string.panels)
+}
+
+pub spec fn Design.overloads(self, kit: Kit, index: InputIndex) -> Bool {
+  amps = @wired_to(index) * (kit.panel.isc.units * @conditions.current_factor.units)
+  kit.inverter.inputs.get(index) is some(input) and amps > input.max_amps.units * 100
+}
+
+spec fn Design.lacks_sockets(self, kit: Kit, index: InputIndex) -> Bool {
+  kit.inverter.inputs.get(index) is some(input) and @wired_to(index) > input.sockets
+}
+
+spec fn Design.is_like_its_parallels(self, string: PanelString) -> Bool {
+  every _, other in @strings {
+    if other.input == string.input { other.panels == string.panels and other.face == string.face }
+  }
+}
+
+spec fn Design.fits_on(self, kit: Kit, id: FaceId) -> Bool {
+  @faces.get(id) is some(face) and @laid_on(id) <= face.room(kit.panel)
 }
 
 // Adds a string on the face with the most room left and the input with the fewest strings. It's as

@@ -32,12 +32,17 @@ fn panels_along(span: Metres, side: products.Millimetres) -> Size {
   (span.units * 10 + gap) / (side + gap)
 }
 
+// No panel overhangs the face, with a gap between each and the next.
+spec fn Face.holds(self, grid: Grid, panel: Panel) -> Bool {
+  across = if grid.is_portrait { panel.width } else { panel.length }
+  upward = if grid.is_portrait { panel.length } else { panel.width }
+  grid.columns * across + (grid.columns - 1) * gap <= @width.units * 10
+    and grid.rows * upward + (grid.rows - 1) * gap <= @slope.units * 10
+}
+
 // The panels all stand in portrait, unless more of them fit in landscape.
 pub fn Face.grid(self, panel: Panel) -> Grid {
-  // No panel overhangs the face.
-  spec across = if result.is_portrait { panel.width } else { panel.length }
-  spec upward = if result.is_portrait { panel.length } else { panel.width }
-  claim result.columns * across <= @width.units * 10 and result.rows * upward <= @slope.units * 10
+  claim @holds(result, panel)
 
   portrait = Grid {
     columns: panels_along(@width, panel.width),
@@ -54,4 +59,18 @@ pub fn Face.grid(self, panel: Panel) -> Grid {
   if landscape.room() > portrait.room() { landscape } else { portrait }
 }
 
-pub fn Face.room(self, panel: Panel) -> Int { @grid(panel).room() }
+pub fn Face.room(self, panel: Panel) -> Int {
+  claim result == @grid(panel).columns * @grid(panel).rows
+
+  @grid(panel).room()
+}
+
+pub proof fn no_grid_holds_more(face: Face, panel: Panel, grid: Grid) {
+  require face.holds(grid, panel)
+  claim grid.columns * grid.rows <= face.room(panel)
+
+  columns = panels_along(face.width, if grid.is_portrait { panel.width } else { panel.length })
+  rows = panels_along(face.slope, if grid.is_portrait { panel.length } else { panel.width })
+  prove grid.columns <= columns and grid.rows <= rows
+  prove grid.columns * grid.rows <= columns * rows
+}
