@@ -42,6 +42,19 @@ pub fn amps_figure(amps: ExactAmps) -> Hundredths {
   Hundredths.units(amps.units.ceil_div(100))
 }
 
+// Someone who sets a printed figure beside its printed limit comes to the check's own answer.
+pub proof fn figures_agree_with_the_check(design: Design, kit: Kit, string: PanelString) {
+  faults = design.faults(kit, string)
+  cold = cold_figure(design.cold_volts(kit, string))
+  hot = hot_figure(design.hot_volts(kit, string))
+  amps = amps_figure(design.input_amps(kit, string.input))
+  claim faults.has(:over_voltage) == (cold > Tenths(electrics.volt_limit(kit, design.conditions)))
+  claim faults.has(:under_voltage) == (hot < Tenths(kit.inverter.min_volts))
+  claim if kit.inverter.inputs.get(string.input) is some(input) {
+    faults.has(:over_current) == (amps > input.max_amps)
+  }
+}
+
 pub fn panels(count: Int) -> Text { count.with_noun("panel", "panels") }
 
 const input_letters: List<Text> = ["A", "B", "C", "D", "E", "F"]

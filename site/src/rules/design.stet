@@ -39,15 +39,22 @@ pub fn Design.strings_on(self, input: InputIndex) -> Int {
 }
 
 pub fn Design.cold_volts(self, kit: Kit, string: PanelString) -> ExactVolts {
+  claim result.units == electrics.cold_formula(string.panels, kit.panel, @conditions.coldest)
+
   electrics.cold_volts(kit.panel, @conditions) * string.panels
 }
 
 pub fn Design.hot_volts(self, kit: Kit, string: PanelString) -> ExactVolts {
+  claim result.units == electrics.hot_formula(string.panels, kit.panel, @conditions.hottest)
+
   electrics.hot_volts(kit.panel, @conditions) * string.panels
 }
 
 // Strings in parallel add their currents.
 pub fn Design.input_amps(self, kit: Kit, input: InputIndex) -> ExactAmps {
+  claim result.units
+    == electrics.amps_formula(@wired_to(input), kit.panel, @conditions.current_factor)
+
   electrics.string_amps(kit.panel, @conditions) * @strings_on(input)
 }
 
@@ -128,7 +135,7 @@ pub spec fn Design.laid_on(self, face: FaceId) -> Int {
 }
 
 pub spec fn Design.overloads(self, kit: Kit, index: InputIndex) -> Bool {
-  amps = @wired_to(index) * (kit.panel.isc.units * @conditions.current_factor.units)
+  amps = electrics.amps_formula(@wired_to(index), kit.panel, @conditions.current_factor)
   kit.inverter.inputs.get(index) is some(input) and amps > input.max_amps.units * 100
 }
 

@@ -20,11 +20,27 @@ pub data Conditions {
   current_factor: SafetyFactor,
 }
 
-// Voc × (1 + coefficient ÷ 100 × (coldest − 25)) × panels > limit, with the fractions cleared. The
-// claims use this in place of the code below, so that a slip in that can't make them true.
+// rated × (1 + coefficient ÷ 100 × (cells − 25)), in hundred-millionths of a volt. The claims use
+// this in place of the code below, so that a slip in that can't make them true.
+spec fn formula(rated: PanelVolts, coefficient: Coefficient, cells: Celsius) -> Int {
+  rated.units * (1_000_000 + coefficient.units * (cells.units - 250))
+}
+
+pub spec fn cold_formula(panels: Int, panel: Panel, coldest: Coldest) -> Int {
+  panels * formula(panel.voc, panel.voc_coefficient, coldest)
+}
+
+pub spec fn hot_formula(panels: Int, panel: Panel, hottest: Hottest) -> Int {
+  panels * formula(panel.vmp, panel.vmp_coefficient, hottest)
+}
+
+// strings × Isc × the safety factor, in ten-thousandths of an amp.
+pub spec fn amps_formula(strings: Int, panel: Panel, factor: SafetyFactor) -> Int {
+  strings * (panel.isc.units * factor.units)
+}
+
 pub spec fn exceeds_when_cold(panels: Int, panel: Panel, coldest: Coldest, limit: Int) -> Bool {
-  rise = panel.voc_coefficient.units * (coldest.units - 250)
-  panels * (panel.voc.units * (1_000_000 + rise)) > limit * 100_000_000
+  cold_formula(panels, panel, coldest) > limit * 100_000_000
 }
 
 pub spec fn exceeds_any_limit(panels: Int, kit: Kit, conditions: Conditions) -> Bool {
@@ -33,10 +49,9 @@ pub spec fn exceeds_any_limit(panels: Int, kit: Kit, conditions: Conditions) -> 
     or exceeds_when_cold(panels, kit.panel, conditions.coldest, kit.panel.max_volts)
 }
 
-// The same for Vmp on the hottest day, against the lowest voltage that the inverter can track.
+// On the hottest day, the string is under the lowest voltage that the inverter can track.
 pub spec fn sags_when_hot(panels: Int, kit: Kit, conditions: Conditions) -> Bool {
-  rise = kit.panel.vmp_coefficient.units * (conditions.hottest.units - 250)
-  panels * (kit.panel.vmp.units * (1_000_000 + rise)) < kit.inverter.min_volts * 100_000_000
+  hot_formula(panels, kit.panel, conditions.hottest) < kit.inverter.min_volts * 100_000_000
 }
 
 const datasheet_temperature: Tenths = 25
@@ -51,6 +66,8 @@ fn at_temperature(rated: PanelVolts, coefficient: Coefficient, cells: Celsius) -
 
 // One panel's open-circuit voltage on the coldest morning, which is the highest that it reaches.
 pub fn cold_volts(panel: Panel, conditions: Conditions) -> ExactVolts {
+  claim result.units == cold_formula(1, panel, conditions.coldest)
+
   // No entry can make a panel look safer than its datasheet says.
   claim result.units >= panel.voc.units * 1_000_000
 
@@ -59,6 +76,7 @@ pub fn cold_volts(panel: Panel, conditions: Conditions) -> ExactVolts {
 
 // One panel's working voltage on the hottest afternoon, which is the lowest that it works at.
 pub fn hot_volts(panel: Panel, conditions: Conditions) -> ExactVolts {
+  claim result.units == hot_formula(1, panel, conditions.hottest)
   claim 0 < result.units <= panel.vmp.units * 1_000_000
 
   at_temperature(panel.vmp, panel.vmp_coefficient, conditions.hottest)
@@ -66,6 +84,8 @@ pub fn hot_volts(panel: Panel, conditions: Conditions) -> ExactVolts {
 
 // Panels in a chain all carry the same current, so a string's doesn't depend on its length.
 pub fn string_amps(panel: Panel, conditions: Conditions) -> ExactAmps {
+  claim result.units == amps_formula(1, panel, conditions.current_factor)
+
   ExactAmps.units(panel.isc.units * conditions.current_factor.units)
 }
 
