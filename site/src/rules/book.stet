@@ -50,6 +50,16 @@ spec fn keeps_installed(before: Book, after: Book) -> Bool {
   }
 }
 
+// Nothing has been added, removed or changed, apart from one job's contents.
+pub spec fn Book.differs_only_in(self, number: JobNumber, before: Book) -> Bool {
+  identical((@panels, @inverters), (before.panels, before.inverters))
+    and identical((@customers, @usual), (before.customers, before.usual))
+    and @jobs.size == before.jobs.size
+    and every other, was in before.jobs {
+      @jobs.get(other) is some(now) and (other == number or identical(now, was))
+    }
+}
+
 pub fn Book.new() -> Book {
   Book {
     panels: Map(),
@@ -65,6 +75,9 @@ pub fn Book.new() -> Book {
 // The figures that a job is checked with. A quote follows the product list.
 pub fn Book.kit_for(self, job: Job) -> Kit? {
   claim if job.installation is some(installed) { identical(result, some(installed.kit)) }
+  claim if job.installation is none and @panels.has(job.panel) and @inverters.has(job.inverter) {
+    identical(result, some(Kit { panel: @panels[job.panel], inverter: @inverters[job.inverter] }))
+  }
 
   if job.installation is some(installed) { return installed.kit }
   Kit { panel: try @panels.get(job.panel), inverter: try @inverters.get(job.inverter) }

@@ -1,5 +1,6 @@
 // Swapping one product for another in the quotes that need it.
 import ./book { Book }
+import ./design { Design }
 import ./job { Job, JobNumber, ProductId }
 import ./products { Kit }
 import ./verdict { Leeway, Verdict }
@@ -13,9 +14,32 @@ fn Swap.made_in(self, job: Job) -> Job {
   if job.panel == @from { Job { ..job, panel: @to } } else { Job { ..job, inverter: @to } }
 }
 
-// Returns none unless the job is a quote that has strings and needs the old product, and the new
-// product is of the same kind.
+// The new product's figures, with those of the job's other product.
+spec fn Swap.new_kit(self, book: Book, job: Job) -> Kit? {
+  panel = if job.panel == @from { @to } else { job.panel }
+  inverter = if job.panel == @from { job.inverter } else { @to }
+  Kit { panel: try book.panels.get(panel), inverter: try book.inverters.get(inverter) }
+}
+
+// The job is a quote that has strings and needs the old product, and the new product is of the same
+// kind.
+spec fn Swap.concerns(self, book: Book, job: Job) -> Bool {
+  job.installation is none
+    and job.design.strings.size > 0
+    and (job.panel == @from or job.inverter == @from)
+    and @new_kit(book, job) is not none
+}
+
 pub fn Swap.outcome(self, book: Book, number: JobNumber) -> Outcome? {
+  claim (result is not none) == (book.jobs.get(number) is some(job) and @concerns(book, job))
+  claim if result is some(outcome) {
+    outcome.number == number
+      and identical(some(outcome.job), book.jobs.get(number))
+      and identical(some(outcome.before), book.kit_for(outcome.job))
+      and identical(some(outcome.after), @new_kit(book, outcome.job))
+      and identical(outcome.verdict, verdict.judge(outcome.job.design, outcome.after, @leeway))
+  }
+
   job = try book.jobs.get(number)
   if not job.awaits(@from) or job.design.strings.is_empty() { return none }
 
@@ -28,9 +52,27 @@ pub fn Swap.outcomes(self, book: Book, numbers: [JobNumber]) -> List<Outcome> {
   numbers.filter_map(number => @outcome(book, number))
 }
 
+// Only the one product and the strings have changed, and the panel count is within the leeway.
+spec fn Swap.keeps_the_quote(self, was: Job, now: Job) -> Bool {
+  design = Design { ..was.design, strings: now.design.strings }
+  has_new_panel = was.panel == @from and identical(now, Job { ..was, panel: @to, design })
+  has_new_inverter = was.inverter == @from and identical(now, Job { ..was, inverter: @to, design })
+  (has_new_panel or has_new_inverter) and -@leeway <= panels_in(now) - panels_in(was) <= @leeway
+}
+
+spec fn panels_in(job: Job) -> Int { job.design.strings.values().sum(string => string.panels) }
+
 // Makes the swap in one job if it's workable, and returns whether it was.
 pub fn Swap.apply(self, edit book: Book, number: JobNumber) -> Bool {
-  // A swap never leaves a job with a string that fails, and never touches another job.
+  // A job is swapped just if its outcome is workable, and gets the design that was offered.
+  spec offered = @outcome(old book, number)
+  claim result == (offered is some(outcome) and outcome.verdict is not :unworkable(_))
+  claim if result and offered is some(outcome) {
+    design = if outcome.verdict is :restring(suggested) { suggested } else { outcome.job.design }
+    identical(book.jobs[number].design, design)
+  }
+
+  // A swap never leaves a job with a string that fails.
   claim if result {
     book.jobs.get(number) is some(job)
       and job.awaits(@to)
@@ -40,9 +82,9 @@ pub fn Swap.apply(self, edit book: Book, number: JobNumber) -> Bool {
     identical(book, old book)
   }
 
-  claim every other, was in old book.jobs {
-    other == number or (book.jobs.get(other) is some(now) and identical(now, was))
-  }
+  // Nor does it get a pass by changing the site, the size of the job or a product's figures.
+  claim if result { @keeps_the_quote((old book).jobs[number], book.jobs[number]) }
+  claim book.differs_only_in(number, old book)
 
   outcome = @outcome(book, number) else return false
   design = match outcome.verdict {

@@ -22,6 +22,18 @@ test "a swap changes the workable quotes, and nothing else" {
   expect book.jobs[2].design == design_of([20], [(1, 0, 7), (1, 1, 6)])
 }
 
+test "a swap takes or adds panels up to its leeway, and no further" {
+  (leeway, change) = (each(0..=5), each(1..=6))
+
+  // With the new panel a string has just 7: it gives 85.14 V cold, and 15.3 V hot.
+  quoted = design_of([13], [(1, 0, 7 + each(change, -change))])
+  var book = book_with([quoted])
+  to = book.save_panel(none, Panel { ..fixtures.panel, voc: 79.2, vmp: 18 })
+  expect Swap { from: panel_id, to, leeway }.apply(edit book, 1) == (change <= leeway)
+  expect (book.jobs[1].panel, book.jobs[1].design)
+    == if change <= leeway { (to, design_of([13], [(1, 0, 7)])) } else { (panel_id, quoted) }
+}
+
 test "an inverter with fewer inputs gets the strings in parallel" {
   var book = book_with([design_of([20], [(1, 0, 8), (1, 1, 8)])])
   single = Inverter { ..fixtures.inverter, inputs: [fixtures.inverter.inputs[0]] }

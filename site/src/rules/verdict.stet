@@ -24,6 +24,12 @@ pub fn judge(design: Design, kit: Kit, leeway: Leeway) -> Verdict {
       and -leeway <= suggested.panel_count() - design.panel_count() <= leeway
   }
 
+  // A job isn't given up if the search has a suggestion within the leeway.
+  claim if planner.suggest(design, kit, design.panel_count()) returns some(suggested)
+      and -leeway <= suggested.panel_count() - design.panel_count() <= leeway {
+    result is not :unworkable(_)
+  }
+
   if design.all_pass(kit) { return :fine }
 
   wanted = design.panel_count()

@@ -23,6 +23,12 @@ test "a panel of leeway rescues a job" {
   tab = open_tab("/swap")
   tab.type("Each job may gain or lose", "1 panel")
   expect piles(tab)[2] == "" and tab.texts(css("dd")).has("9 → 8")
+  tab.click("Swap job 6")
+  expect tab.has_text(css(".toast"), "Swapped 1 job to the Wattle 435.")
+  tab.visit("/jobs/6")
+  expect tab.value("Panels in string 1") == "8"
+  expect tab.texts(css(".totals dd"))[..2] == ["Passes", "3.48 kW"]
+  expect tab.texts(css(".conditions dd")) == ["-11.0 °C", "75.0 °C", "600 V", "× 1.25"]
 }
 
 test "only the jobs that are selected and workable are swapped, in one step" {
