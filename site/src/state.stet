@@ -1,13 +1,17 @@
 // The book as it's saved in this browser. Every change goes through here, and can be undone.
 import browser
 import storage
+import time
 import extra/undo
 import ./rules/book { Book }
 import ./rules/design { Design }
 import ./rules/job { JobNumber }
+import ./rules/step { Step }
 import ./sample
 
-var history = undo.History<Book>.new(max_steps: 100)
+// The step that Undo would take back.
+var latest: Step? = none
+var history = undo.History<Step?>.new(max_steps: 100)
 
 // Undo would erase another tab's work, so a change from one ends the history.
 live slot =
@@ -18,18 +22,31 @@ pub live is_unreadable = @slot.is_unreadable
 pub live can_undo = @history.can_undo()
 pub live can_redo = @history.can_redo()
 
-pub fn change<R: Owned>(make_change: pure fn(edit Book) -> R) -> ignorable R {
-  (before, answer) = @slot.change((edit saved) => {
-    was = copy saved
-    (was, make_change(edit saved))
-  })
+fn remember(take made: Step) {
+  if not made.changes_nothing() { @history.record(replace(edit @latest, made)) }
+}
 
-  if @book != before { @history.record(before) }
+// For any change that leaves the installed jobs' figures alone. No other will pass `stet prove`.
+pub fn change<R: Owned>(make_change: pure fn(edit Book) -> R) -> ignorable R {
+  (made, answer) = @slot.change((edit saved) => step.amend(edit saved, make_change))
+  remember(made)
   answer
 }
 
 pub fn redesign(number: JobNumber, make_change: pure fn(edit Design)) {
   change((edit saved) => saved.redesign(number, make_change))
+}
+
+pub fn install(number: JobNumber, day: time.Date) {
+  remember(@slot.change((edit saved) => step.install(edit saved, number, day)))
+}
+
+pub fn delete_job(number: JobNumber) {
+  remember(@slot.change((edit saved) => step.delete_job(edit saved, number)))
+}
+
+pub fn replace_book(other: Book) {
+  remember(@slot.change((edit saved) => step.replace_book(edit saved, other)))
 }
 
 pub fn download_unreadable() {
@@ -38,11 +55,13 @@ pub fn download_unreadable() {
 }
 
 pub fn undo_change() {
-  var restored = copy @book
-  if @history.undo(edit restored) { @slot.set(restored) }
+  undone = copy (@latest else return)
+  if not @history.undo(edit @latest) { return }
+  if not @slot.change((edit saved) => undone.undo(edit saved)) { @history.clear() }
 }
 
 pub fn redo_change() {
-  var restored = copy @book
-  if @history.redo(edit restored) { @slot.set(restored) }
+  if not @history.redo(edit @latest) { return }
+  redone = copy (@latest else return)
+  if not @slot.change((edit saved) => redone.redo(edit saved)) { @history.clear() }
 }

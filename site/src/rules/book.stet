@@ -40,7 +40,7 @@ pub type Book {
 
 pub Book is Json
 
-spec fn keeps_installed(before: Book, after: Book) -> Bool {
+pub spec fn keeps_installed(before: Book, after: Book) -> Bool {
   every number, was in before.jobs {
     if was.installation is not none {
       after.jobs.get(number) is some(now)

@@ -1,5 +1,5 @@
 // Swapping one product for another in the quotes that need it.
-import ./book { Book }
+import ./book { Book, keeps_installed }
 import ./design { Design }
 import ./job { Job, JobNumber, ProductId }
 import ./products { Kit }
@@ -85,6 +85,7 @@ pub fn Swap.apply(self, edit book: Book, number: JobNumber) -> Bool {
   // Nor does it get a pass by changing the site, the size of the job or a product's figures.
   claim if result { @keeps_the_quote((old book).jobs[number], book.jobs[number]) }
   claim book.differs_only_in(number, old book)
+  claim keeps_installed(old book, book) and keeps_installed(book, old book)
 
   outcome = @outcome(book, number) else return false
   design = match outcome.verdict {
@@ -96,4 +97,21 @@ pub fn Swap.apply(self, edit book: Book, number: JobNumber) -> Bool {
   swapped = @made_in(outcome.job)
   book.requote(number, swapped.panel, swapped.inverter, design)
   true
+}
+
+// Returns how many of the jobs were swapped.
+pub fn Swap.apply_to_all(self, edit book: Book, numbers: [JobNumber]) -> Int {
+  claim keeps_installed(old book, book) and keeps_installed(book, old book)
+  claim every number, was in old book.jobs {
+    numbers.has(number) or identical(book.jobs.get(number), some(was))
+  }
+
+  var count = 0
+  for number in numbers {
+    invariant keeps_installed(old book, book) and keeps_installed(book, old book)
+
+    if @apply(edit book, number) { count += 1 }
+  }
+
+  count
 }

@@ -40,8 +40,7 @@ pub view InstallForm(number: JobNumber, passes: Bool, on.close) {
       fail calls.invalid("That day hasn't come yet.", field: "day")
     }
 
-    place = number
-    state.change((edit book) => book.install(place, day))
+    state.install(number, day)
     on.close()
   }
 

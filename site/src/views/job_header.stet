@@ -71,7 +71,7 @@ action delete_job(number: JobNumber) {
   skip if running
 
   if await dialog.confirm("Delete job {number}?", accept: "Delete", is_destructive: true) {
-    state.change((edit book) => book.remove_job(number))
+    state.delete_job(number)
     router.push("/")
   }
 }

@@ -102,7 +102,7 @@ fn replace_book(other: Book, description: Text) {
     accept: "Replace",
     is_destructive: true,
   ) {
-    state.change((edit book) => book = copy other)
+    state.replace_book(other)
     toasts.show("The book has been replaced.")
   }
 }

@@ -65,15 +65,7 @@ pub view SwapResults(swap: Swap, numbers: [JobNumber]) {
 }
 
 fn make_swap(swap: Swap, take numbers: List<JobNumber>) {
-  swapped = state.change((edit book) => {
-    var count = 0
-    for number in numbers {
-      if swap.apply(edit book, number) { count += 1 }
-    }
-
-    count
-  })
-
+  swapped = state.change((edit book) => swap.apply_to_all(edit book, numbers))
   toasts.show(
     "Swapped {swapped.with_noun("job", "jobs")} to the {state.book.product_name(swap.to)}.",
     kind: :success,

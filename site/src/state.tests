@@ -1,0 +1,145 @@
+import json
+import random
+import test_tabs { BrowserTab, css, open_tab, role }
+import ./rules/fixtures { day }
+import ./rules/job { ProductId }
+import ./rules/products { Hundredths, Panel }
+import ./views/steps { fill }
+
+with test_tabs
+
+fn saved_in(tab: BrowserTab) -> Book {
+  text = tab.stored(:unsent, "book") else return sample.sample_book()
+  json.try_decode<Book>(text) else panic("the page saved a book that can't be read")
+}
+
+// A tab that's frozen in the background doesn't hear of another tab's writes.
+fn install_unheard(tab: BrowserTab, number: JobNumber) -> Book {
+  var theirs = saved_in(tab)
+  theirs.install(number, day)
+  tab.store(:unsent, "book", json.encode(theirs), is_heard: false)
+  theirs
+}
+
+test "Undo and Redo don't erase an installation that this tab hasn't heard of" {
+  button = each("Undo", "Redo")
+  tab = open_tab("/jobs/3")
+  tab.click("Add a panel to string 1")
+  if button == "Redo" { tab.click("Undo") }
+  theirs = install_unheard(tab, 3)
+  tab.click(button)
+  expect saved_in(tab).jobs[3].is_installed() and saved_in(tab) == theirs
+  expect tab.is_visible(css(".installed")) and tab.is_disabled("Undo") and tab.is_disabled("Redo")
+}
+
+test "nor does Undo go back past one, after a later change" {
+  tab = open_tab("/jobs/3")
+  tab.click("Add a panel to string 1")
+  theirs = install_unheard(tab, 4)
+  tab.click("Add a panel to string 2")
+  tab.click("Undo")
+  expect saved_in(tab) == theirs and tab.is_disabled("Undo")
+}
+
+test "a change that couldn't be saved can still be undone" {
+  tab = open_tab("/jobs/3")
+  tab.click("Add a panel to string 1")
+  tab.set_storage_full(true)
+  tab.click("Add a panel to string 1")
+  for panels in ["9", "8"] {
+    tab.click("Undo")
+    expect tab.value("Panels in string 1") == panels
+  }
+}
+
+test "Undo goes back a hundred changes" {
+  set_time_limit(120s)
+  tab = open_tab("/jobs/9")
+  for count in 0..101 {
+    tab.type("Panels in string 1", "{count % 90 + 1}")
+    tab.press("enter")
+  }
+
+  for _ in 0..100 { tab.click("Undo") }
+  expect tab.value("Panels in string 1") == "1" and tab.is_disabled("Undo")
+}
+
+type Deed = install | correct_panel | delete | load_sample
+
+// Returns the book that the deed should leave. One that can't be done leaves it as it was.
+fn carry_out(tab: BrowserTab, deed: Deed, number: JobNumber, take expected: Book) -> Book {
+  match deed {
+    :install if expected.jobs.get(number) is some(job) and not job.is_installed() => {
+      open_job(tab, number)
+      for label in ["Mark installed", "Lock the record"] { tab.click(label) }
+      expected.install(number, time.date(Clock.now()))
+    }
+    :delete if expected.jobs.has(number) => {
+      open_job(tab, number)
+      for label in ["More", "Delete job", "Delete"] { tab.click(label) }
+      expected.remove_job(number)
+    }
+    :correct_panel => {
+      tab.click(role(:link, "Products"))
+      tab.click("Banksia 440")
+      fill(tab, "Open circuit", "4{number}")
+      tab.click("Save")
+      expected.save_panel(ProductId(1), Panel {
+        ..copy expected.panels[1],
+        voc: Hundredths(40 + Int(number)),
+      })
+    }
+    :load_sample => {
+      for label in [role(:link, "Settings"), "Load the sample", "Replace"] { tab.click(label) }
+      expected = sample.sample_book()
+    }
+    else => {}
+  }
+
+  expected
+}
+
+fn open_job(tab: BrowserTab, number: JobNumber) {
+  tab.click(role(:link, "Jobs"))
+  tab.click(css("tbody a[href='/jobs/{number}']"))
+}
+
+test "Undo and Redo walk through exactly the books that there have been" {
+  set_time_limit(240s)
+  var dice = random.new(each(1, 2, 3))
+  tab = open_tab("/")
+  var books: List<Book> = [sample.sample_book()], at = 0
+  for _ in 0..30 {
+    match dice.below(4) {
+      0 if at > 0 => {
+        tab.click("Undo")
+        at -= 1
+      }
+      1 | 2 if at < books.size - 1 => {
+        tab.click("Redo")
+        at += 1
+      }
+      else => {
+        next = carry_out(tab, Deed.all[dice.below(4)], JobNumber(2 + dice.below(3)), books[at])
+        if next != books[at] {
+          at += 1
+          books = books[..at] + [next]
+        }
+      }
+    }
+
+    expect saved_in(tab) == books[at]
+    expect tab.is_disabled("Undo") == (at == 0)
+      and tab.is_disabled("Redo") == (at == books.size - 1)
+  }
+
+  for earlier in books[..at].reversed() {
+    tab.click("Undo")
+    expect saved_in(tab) == earlier
+  }
+
+  for later in books[1..] {
+    tab.click("Redo")
+    expect saved_in(tab) == later
+  }
+}
