@@ -1,19 +1,11 @@
 // The page at the largest sizes that one installer would reach.
-import json
-import test_tabs { BrowserTab, css, open_tab }
-import ./rules/book { Book }
+import test_tabs { css }
 import ./rules/fixtures { book_with, day, design_of }
 import ./rules/job { JobNumber }
 import ./rules/products { Input, Inverter, Panel }
+import ./views/steps { open_with }
 
 with test_tabs
-
-fn open_with(saved: Book, address: Str) -> BrowserTab {
-  tab = open_tab(address)
-  tab.store(:unsent, "book", json.encode(saved))
-  tab.reload()
-  tab
-}
 
 test "a swap is tried on the hundred quotes in a book of a thousand jobs" {
   set_time_limit(120s)
