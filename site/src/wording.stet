@@ -1,5 +1,5 @@
 // How figures and findings are put into words.
-import ./rules/design { Design, FaceId, Fault, PanelString }
+import ./rules/design { Design, FaceId, Fault, PanelString, max_length }
 import ./rules/electrics { ExactAmps, ExactVolts, Tenths }
 import ./rules/products { Hundredths, Kit }
 import ./rules/verdict { Obstacle }
@@ -112,6 +112,7 @@ pub fn explain_fault(fault: Fault, design: Design, kit: Kit, string: PanelString
 pub fn explain_obstacle(obstacle: Obstacle, design: Design, kit: Kit) -> Text {
   match obstacle {
     :no_length(shortest, longest) => "A string needs {panels(shortest)} in the heat, but {limit_name(design, kit)} allows {longest} in the cold."
+    :too_long(shortest) => "A string needs {panels(shortest)} in the heat, but this book takes strings of up to {max_length}."
     :too_much_current => {
       amps = amps_figure(electrics.string_amps(kit.panel, design.conditions))
       "One string carries {amps} A, which is more than any input on the {kit.inverter.name} can take."

@@ -97,6 +97,9 @@ pub fn volt_limit(kit: Kit, conditions: Conditions) -> Volts {
 pub fn longest_string(kit: Kit, conditions: Conditions) -> Int {
   claim not exceeds_any_limit(result, kit, conditions)
   claim exceeds_any_limit(result + 1, kit, conditions)
+  claim every panels: Int {
+    exceeds_any_limit(panels, kit, conditions) == (panels > result)
+  }
 
   ExactVolts(volt_limit(kit, conditions)).units / cold_volts(kit.panel, conditions).units
 }
@@ -105,6 +108,7 @@ pub fn longest_string(kit: Kit, conditions: Conditions) -> Int {
 pub fn shortest_string(kit: Kit, conditions: Conditions) -> Int {
   claim not sags_when_hot(result, kit, conditions)
   claim sags_when_hot(result - 1, kit, conditions)
+  claim every panels: Int { sags_when_hot(panels, kit, conditions) == (panels < result) }
 
   ExactVolts(kit.inverter.min_volts).units.ceil_div(hot_volts(kit.panel, conditions).units)
 }
@@ -113,6 +117,10 @@ pub fn shortest_string(kit: Kit, conditions: Conditions) -> Int {
 pub fn strings_within_amps(input: Input, panel: Panel, conditions: Conditions) -> Int {
   spec each_string = panel.isc.units * conditions.current_factor.units
   claim result * each_string <= input.max_amps.units * 100 < (result + 1) * each_string
+  claim every strings: Int {
+    (amps_formula(strings, panel, conditions.current_factor) > input.max_amps.units * 100)
+      == (strings > result)
+  }
 
   input.max_amps.units * 100 / string_amps(panel, conditions).units
 }

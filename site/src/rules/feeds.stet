@@ -28,7 +28,21 @@ pub fn ways(kit: Kit, conditions: Conditions, most: Int) -> List<Ways> {
   by_set
 }
 
+spec fn Feed.suits(self, kit: Kit, conditions: Conditions) -> Bool {
+  amps = electrics.amps_formula(@strings, kit.panel, conditions.current_factor)
+  kit.inverter.inputs.get(@input) is some(input)
+    and 1 <= @strings <= input.sockets
+    and amps <= input.max_amps.units * 100
+    and not electrics.exceeds_any_limit(@length, kit, conditions)
+    and not electrics.sags_when_hot(@length, kit, conditions)
+}
+
 fn feeds_for(index: InputIndex, kit: Kit, conditions: Conditions) -> List<Feed> {
+  // The search is offered everything that the input could take, and nothing else.
+  claim every feed: Feed {
+    result.has(feed) == (feed.input == index and feed.suits(kit, conditions))
+  }
+
   input = kit.inverter.inputs[index]
   most_strings = min(input.sockets, electrics.strings_within_amps(input, kit.panel, conditions))
   shortest = electrics.shortest_string(kit, conditions)
@@ -36,7 +50,21 @@ fn feeds_for(index: InputIndex, kit: Kit, conditions: Conditions) -> List<Feed> 
 
   var found = List<Feed>()
   for strings in 1..=most_strings {
-    for length in shortest..=longest { found.push(Feed { input: index, strings, length }) }
+    invariant every feed: Feed {
+      found.has(feed)
+        == (feed.input == index
+          and shortest <= feed.length <= longest
+          and 1 <= feed.strings < strings)
+    }
+
+    for length in shortest..=longest {
+      invariant every feed: Feed {
+        is_done = 1 <= feed.strings < strings or (feed.strings == strings and feed.length < length)
+        found.has(feed) == (feed.input == index and shortest <= feed.length <= longest and is_done)
+      }
+
+      found.push(Feed { input: index, strings, length })
+    }
   }
 
   found

@@ -1,5 +1,5 @@
 // Decides whether a job's design survives a change of product.
-import ./design { Design }
+import ./design { Design, max_length }
 import ./electrics
 import ./planner
 import ./products { Kit }
@@ -11,6 +11,7 @@ pub type Verdict = fine | restring(Design) | unworkable(Obstacle)
 
 pub type Obstacle =
   | no_length(shortest: Int, longest: Int)
+  | too_long(shortest: Int)
   | too_much_current
   | no_room(shortest: Int)
   | too_far(nearest: Int)
@@ -41,10 +42,18 @@ pub fn judge(design: Design, kit: Kit, leeway: Leeway) -> Verdict {
 
 // Says why a design has no suggestion at all.
 pub fn obstacle(design: Design, kit: Kit) -> Obstacle {
+  // If it blames the voltages or the current, no wiring of any roof could pass.
+  claim if result is not :no_room(_) {
+    every other: Design {
+      other.conditions != design.conditions or not other.all_pass(kit)
+    }
+  }
+
   conditions = design.conditions
   shortest = electrics.shortest_string(kit, conditions)
   longest = electrics.longest_string(kit, conditions)
   if shortest > longest { return :no_length(shortest, longest) }
+  if shortest > max_length { return :too_long(shortest) }
 
   inputs = kit.inverter.inputs
   if inputs.all(input => electrics.strings_within_amps(input, kit.panel, conditions) == 0) {

@@ -35,3 +35,15 @@ test "a job that can't have any string says why" {
   expect judge(design, kit_with(Panel { ..panel, isc: 21 }), 5) == :unworkable(:too_much_current)
   expect judge(design, kit_with(Panel { ..panel, length: 2000 }), 5) == :unworkable(:no_room(4))
 }
+
+test "a string that would need over 99 panels isn't blamed on the roof" {
+  // Each gives 0.85 V hot, and the face has room for 287.
+  tile = kit_with(Panel { ..panel, voc: 1.2, vmp: 1, width: 300 })
+  expect judge(design_of([90], [(1, 0, 5)]), tile, 5) == :unworkable(:too_long(118))
+}
+
+test "the roof is blamed if just one length and one input would do" {
+  var design = design_of([3], [(1, 0, 3)])
+  design.conditions.max_volts = 172
+  expect judge(design, kit_with(Panel { ..panel, isc: 20 }), 5) == :unworkable(:no_room(4))
+}
