@@ -1,0 +1,57 @@
+import ./rules/fixtures { design_of }
+
+const plain = design_of([20, 20], [(1, 0, 7), (1, 1, 6)])
+
+fn limited_to(volts: Int) -> Design {
+  var limited = copy plain
+  limited.conditions.max_volts = volts
+  limited
+}
+
+test "the lowest of the three voltage limits is the one that's named" {
+  var kit = copy fixtures.kit
+  expect limit_name(plain, kit) == "the inverter's 600 V limit"
+  kit.panel.max_volts = 599
+  expect limit_name(plain, kit) == "the panel's 599 V limit"
+  expect limit_name(limited_to(598), kit) == "the site's 598 V limit"
+}
+
+test "the lengths allowed may be a range, one length or none" {
+  // A string needs 4 panels, which give 172 V cold.
+  expect [215, 214, 172, 171].map(volts => lengths_allowed(limited_to(volts), fixtures.kit))
+    == ["4 to 5", "4", "4", "None"]
+}
+
+test "each obstacle is explained with its own figures" {
+  (obstacle, words) = each(
+    (
+      Obstacle.no_length(4, 2),
+      "A string needs 4 panels in the heat, but the inverter's 600 V limit allows 2 in the cold.",
+    ),
+    (
+      Obstacle.too_long(118),
+      "A string needs 118 panels in the heat, but this book takes strings of up to 99.",
+    ),
+    (
+      Obstacle.too_much_current,
+      "One string carries 12.50 A, which is more than any input on the Plain 5K can take.",
+    ),
+    (Obstacle.no_room(4), "No roof face has room for the shortest string, of 4 panels."),
+    (
+      Obstacle.too_far(11),
+      "No wiring of 13 panels fits this roof and inverter. The nearest has 11.",
+    ),
+  )
+  expect explain_obstacle(obstacle, plain, fixtures.kit) == words
+}
+
+test "an array is pointed out only once it's over four thirds of its inverter" {
+  var kit = copy fixtures.kit
+  kit.inverter.watts = 3900
+  expect oversize_note(plain, kit) is none
+  kit.inverter.watts = 3899
+  expect oversize_note(plain, kit)
+    == "The array is 134% of the inverter's rating, over the usual 133%."
+}
+
+expect face_wiring(plain, 1) == "7 (A) + 6 (B)" and face_wiring(plain, 2) == "none"
