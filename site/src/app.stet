@@ -4,7 +4,6 @@ import router
 import widgets/dialog
 import widgets/toasts
 import widgets/tooltips
-import ./rules/step
 import ./state
 import ./views/customer_list
 import ./views/job_list
@@ -13,11 +12,7 @@ import ./views/product_list
 import ./views/settings
 import ./views/swap_screen
 
-// An installed job's record can be lost in two ways, and each needs a yes first.
-claim before step.delete_job(_, _) { dialog.confirm returned true }
-claim before step.replace_book(_, _) { dialog.confirm returned true }
-
-// Nothing else saves, so no screen can go around the claims in rules/step.stet.
+// Only these save, so no screen can go around the claims in rules/step.stet.
 claim never uses Storage.set except [
   state.change,
   state.install,

@@ -3,6 +3,7 @@ import browser
 import storage
 import time
 import extra/undo
+import ./consent { Consent }
 import ./rules/book { Book }
 import ./rules/design { Design }
 import ./rules/job { JobNumber }
@@ -41,11 +42,11 @@ pub fn install(number: JobNumber, day: time.Date) {
   remember(@slot.change((edit saved) => step.install(edit saved, number, day)))
 }
 
-pub fn delete_job(number: JobNumber) {
+pub fn delete_job(number: JobNumber, _yes: Consent) {
   remember(@slot.change((edit saved) => step.delete_job(edit saved, number)))
 }
 
-pub fn replace_book(other: Book) {
+pub fn replace_book(other: Book, _yes: Consent) {
   remember(@slot.change((edit saved) => step.replace_book(edit saved, other)))
 }
 

@@ -2,9 +2,9 @@
 import icons { Icon }
 import locale
 import router
-import widgets/dialog
 import widgets/menus { Menu, MenuItem }
 import widgets/toasts
+import ../consent
 import ../rules/job { Job, JobNumber }
 import ../rules/products { Kit }
 import ../state
@@ -70,8 +70,8 @@ fn copy_job(job: Job) {
 action delete_job(number: JobNumber) {
   skip if running
 
-  if await dialog.confirm("Delete job {number}?", accept: "Delete", is_destructive: true) {
-    state.delete_job(number)
+  if await consent.ask("Delete job {number}?", "Delete") is some(yes) {
+    state.delete_job(number, yes)
     router.push("/")
   }
 }

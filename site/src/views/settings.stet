@@ -4,9 +4,9 @@ import icons { Icon }
 import json
 import locale
 import uploads
-import widgets/dialog
 import widgets/toasts
 import ../app { Layout }
+import ../consent
 import ../rules/book { Book }
 import ../rules/electrics { Conditions }
 import ../sample
@@ -97,12 +97,8 @@ view RestoreButton() {
 }
 
 fn replace_book(other: Book, description: Text) {
-  if await dialog.confirm(
-    "Replace this book with {description}?",
-    accept: "Replace",
-    is_destructive: true,
-  ) {
-    state.replace_book(other)
+  if await consent.ask("Replace this book with {description}?", "Replace") is some(yes) {
+    state.replace_book(other, yes)
     toasts.show("The book has been replaced.")
   }
 }

@@ -40,6 +40,14 @@ test "another kind of file changes nothing" {
   expect tab.has_text(css(".toast"), "Nothing has changed.") and tab.is_disabled("Undo")
 }
 
+test "the book isn't replaced without a yes" {
+  tab = open_tab("/settings")
+  tab.click("Empty the book")
+  tab.click("Cancel")
+  tab.visit("/")
+  expect tab.count(css("tbody tr")) == 9
+}
+
 test "every screen of an empty book says so" {
   tab = open_tab("/settings")
   tab.click("Empty the book")
