@@ -3,11 +3,14 @@ import ./steps { fill }
 
 with test_tabs
 
+const warning = "This job hasn't passed its check, and its record will say so."
+
 test "an installed job is locked, keeps its figures and is left out of swaps" {
   tab = open_tab("/jobs/4")
   controls = css(".job-columns :is(button, input, select)")
   expect tab.count(controls) > 0
   tab.click("Mark installed")
+  expect not tab.is_visible(warning)
   tab.type("Installed on", "2999-01-01")
   tab.click("Lock the record")
   expect tab.is_visible("That day hasn't come yet.")
@@ -33,7 +36,7 @@ test "an installed job is locked, keeps its figures and is left out of swaps" {
 test "installing a job that fails doesn't make it pass" {
   tab = open_tab("/jobs/9")
   tab.click("Mark installed")
-  expect tab.is_visible("This job hasn't passed its check, and its record will say so.")
+  expect tab.is_visible(warning)
   tab.click("Lock the record")
   expect tab.is_visible(css(".installed")) and tab.texts(css(".string .badge")) == ["Fails"]
   tab.click("Undo")

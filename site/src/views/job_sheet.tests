@@ -1,4 +1,7 @@
 import test_tabs { css, open_tab }
+import ../rules/fixtures { book_with, design_of }
+import ../rules/products { Inverter, Panel }
+import ./steps { open_with }
 
 with test_tabs
 
@@ -30,6 +33,25 @@ test "a string that's under the limit on the datasheet, but over it in the cold,
   expect tab.texts(css(".over b")) == ["641.2 V"]
   expect tab.texts(css(".fault"))
     == ["On the coldest morning it's over the inverter's 600 V limit, which allows 13 panels."]
+}
+
+test "the limit that's shown is the lowest of the site's, the inverter's and the panel's" {
+  (site, inverter, panel) = each((500, 600, 700), (700, 500, 600), (600, 700, 500))
+  var quoted = design_of([20], [(1, 0, 12)])
+  quoted.conditions.max_volts = site
+  var book = book_with([quoted])
+  book.save_panel(fixtures.panel_id, Panel { ..fixtures.panel, max_volts: panel })
+  book.save_inverter(fixtures.inverter_id, Inverter { ..fixtures.inverter, max_volts: inverter })
+
+  tab = open_with(book, "/jobs/1")
+  expect tab.texts(css(".over dd > *")) == ["516.0 V", "limit 500 V"]
+  expect tab.texts(css(".gauge span")) == ["100 V", "500 V"]
+  expect tab.texts(css(".working small"))[1] == "500 V ÷ 43 V, rounded down"
+}
+
+test "only the figure that's at fault is marked" {
+  tab = open_with(book_with([design_of([20], [(1, 0, 3)])]), "/jobs/1")
+  expect tab.texts(css(".over dd > *")) == ["84.1 V", "needs 100 V"]
 }
 
 test "the gauge draws the swing and the limits on one scale" {

@@ -81,8 +81,8 @@ test "undoing a swap puts its jobs back in their piles" {
 
 test "a job gets the strings that its card showed" {
   tab = open_tab("/swap")
-  expect tab.texts(css(".pile-restring article:nth-of-type(2) dd"))[..3]
-    == ["12 (A) → 10 (A)", "6 (B)", "5 (C) → 7 (C)"]
+  expect tab.texts(css(".pile-restring article:nth-of-type(2) dd"))[..4]
+    == ["12 (A) → 10 (A)", "6 (B)", "5 (C) → 7 (C)", "508.3 V → 565.5 V"]
   tab.click("Swap job 5")
   tab.visit("/jobs/5")
   expect tab.texts(css("figcaption small")) == ["10 of 12 places", "6 of 8 places", "7 of 8 places"]
