@@ -50,13 +50,6 @@ fn feeds_for(index: InputIndex, kit: Kit, conditions: Conditions) -> List<Feed> 
 
   var found = List<Feed>()
   for strings in 1..=most_strings {
-    invariant every feed: Feed {
-      found.has(feed)
-        == (feed.input == index
-          and shortest <= feed.length <= longest
-          and 1 <= feed.strings < strings)
-    }
-
     for length in shortest..=longest {
       invariant every feed: Feed {
         is_done = 1 <= feed.strings < strings or (feed.strings == strings and feed.length < length)

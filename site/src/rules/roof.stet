@@ -71,6 +71,8 @@ pub proof fn no_grid_holds_more(face: Face, panel: Panel, grid: Grid) {
 
   columns = panels_along(face.width, if grid.is_portrait { panel.width } else { panel.length })
   rows = panels_along(face.slope, if grid.is_portrait { panel.length } else { panel.width })
+
+  // No row or column of the grid is longer than the face's own, with the panels the same way up.
   prove grid.columns <= columns and grid.rows <= rows
   prove grid.columns * grid.rows <= columns * rows
 }

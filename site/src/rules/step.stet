@@ -87,6 +87,7 @@ pub fn Step.redo(self, edit book: Book) -> Bool {
   true
 }
 
+// `==` ignores the order of a Map, so it takes a lemma to put one equal book in another's place.
 proof fn equal_books(reach: Reach, one: Book, equal: Book, other: Book) {
   require one == equal and reach.allows(equal, other)
   claim reach.allows(one, other)

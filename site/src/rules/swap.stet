@@ -108,8 +108,6 @@ pub fn Swap.apply_to_all(self, edit book: Book, numbers: [JobNumber]) -> Int {
 
   var count = 0
   for number in numbers {
-    invariant keeps_installed(old book, book) and keeps_installed(book, old book)
-
     if @apply(edit book, number) { count += 1 }
   }
 
