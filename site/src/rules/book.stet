@@ -188,11 +188,13 @@ pub fn Book.redesign(edit self, number: JobNumber, change: fn(edit Design)) {
 }
 
 pub fn Book.install(edit self, number: JobNumber, day: time.Date) {
-  // The figures that it keeps are the ones that the quote was being checked with.
+  // The figures that it keeps are the ones that the quote was being checked with, and the rest of
+  // the job stays as it was quoted.
   claim if (old @jobs).get(number) is some(was) {
     @jobs.get(number) is some(now)
       and now.installation is some(installed)
       and identical(some(installed.kit), (old self).kit_for(was))
+      and identical(now, Job { ..was, installation: now.installation })
   }
 
   job = @jobs.get(number) else return

@@ -1,7 +1,7 @@
 // One change to the book, which can be undone and redone. The claims on Book's methods can't stop
 // code from putting another book in its place, so these are about the whole of a change.
 import time
-import ./book { Book }
+import ./book { Book, keeps_installed }
 import ./design { Design }
 import ./job { JobNumber }
 
@@ -44,6 +44,7 @@ pub fn amend<R: Owned>(edit book: Book, change: pure fn(edit Book) -> R) -> (Ste
 
 pub fn install(edit book: Book, number: JobNumber, day: time.Date) -> Step {
   claim result.records(old book, book, :one_job(number))
+  claim keeps_installed(old book, book)
 
   before = copy book
   book.install(number, day)
