@@ -36,41 +36,62 @@ clipping. A new book's −5 °C, 75 °C, 600 V and × 1.25 are only starting val
 
 ## The rules that it keeps
 
-These are about the code in site/src/rules and wording.stet, for every input.
+The proofs are about the code in site/src/rules and wording.stet, for every input. None says what a
+screen draws, or that a call can't panic.
 
-- **A string is never passed if its cold voltage exceeds a limit.** Proved, in exact arithmetic,
-  against a separate statement of the formula. So is the converse: a string that's within the limits
-  is never said to be over one. Printed figures are proved to round toward their limits.
-- **The maximum panel count always rounds down.** Proved: that many are within every limit, and one
-  more isn't. The minimum is proved to round up.
+- **A string is never passed if its cold voltage exceeds a limit.** It's proved that a string passes
+  exactly when it meets every rule above and matches any strings in parallel, and that each fault is
+  reported exactly when its rule is broken. The claims state the formula, and count the strings and
+  panels, apart from the code. A face's room is proved to be the largest grid that fits on it.
+- **The figures are the formula's.** The voltages and currents are proved to equal it exactly, and to
+  be rounded toward their limits, so a rounded figure is past its limit just when the check says so.
+- **The maximum panel count always rounds down.** Proved: that many or fewer are within every limit,
+  and no more are. The minimum is proved to round up.
 - **Suggested strings never span roof faces.** A string's type has just one face. That each
   suggestion passes, fits its face and shares no input with another face is checked on every call,
   and it's proved that none is offered otherwise.
+- **A swap changes one product and the strings, and leaves its job passing.** It's proved that the
+  job keeps its temperatures, limits, faces, details and other product, that its panel count stays
+  within the leeway, and that the other jobs, the products and the customers don't change. That new
+  strings pass rests on the check of each suggestion.
+- **A job that's called workable is swapped, with the strings that were offered.** Proved, if the book
+  hasn't changed in between. So is that a job is called fine exactly when its strings pass as they
+  are, that it isn't called unworkable if the search has a suggestion within the leeway, and that if
+  the voltages or the current are blamed, no wiring could pass.
 - **Installed jobs keep the product figures used at the time.** It's proved that installing copies
-  the quote's figures, that the job is given that copy from then on, and that no edit to the book
-  changes it, or the job's strings and conditions. Deleting the job, Undo and replacing the whole book
-  are outside that proof.
-- **A swap leaves its job passing, with the new product, and touches no other job.** Proved, and so is
-  that a job is called fine exactly when all of its strings pass as they are.
+  the quote's figures, and that the job is given that copy from then on. It's proved of each change
+  that a screen makes, and of undoing or redoing it, that every installed job keeps its figures,
+  conditions, faces and strings. There are three exceptions, along with their Undo and Redo.
+  Installing or deleting a job reaches that job alone, and replacing the book reaches them all. A
+  screen that deletes or replaces without a yes doesn't compile, and nor does one that saves other
+  than through state.stet.
 
 These are only tested:
 
-- That "unworkable" means that no wiring passes. The search is compared with trying every wiring, on
-  small generated roofs. Its choice among those that pass is tested by examples.
-- Counting the panels on a face and the strings on an input, which the claims share with the code.
-- All that the screens show and do, including the drawings, saving, backups, Undo and two tabs at once.
+- That the search finds the best wiring, and so that a job which is unworkable for its roof or its
+  panel count really is. It's proved that the search is offered all that each input could take. How it
+  combines those is compared with trying every wiring, on generated roofs of up to three faces, with
+  three inputs of up to two sockets or two of up to eight. Larger ones have examples.
+- That state.stet saves what the proved code returns, and keeps Undo's steps in order, including in
+  two tabs at once. That swapping several jobs swaps each workable one is tested too.
+- All that the screens show and do, including the wording, the drawings and backups.
+- The printed sheet's words and figures, and that they fit the width of A4, under Chromium's print
+  styles. Page breaks, colours and the Print button itself have no test.
 
-Printing has no test.
+A saved book or a backup is checked as it's read, for figures out of range and missing records. That
+can't tell whether someone has edited an installed job's figures in the file.
 
 ## What was decided where the brief is silent
 
 - A string that's exactly at a limit passes.
 - Strings in parallel need the same length and the same face, which is stricter than some makers are.
+- A string has at most 99 panels, even if its voltage would allow more.
 - A face belongs to a job, and is one rectangle. Its panels are all in portrait or all in landscape,
   20 mm apart, so a larger replacement may not fit.
 - A swap keeps a job's panel count, unless you let it gain or lose up to five. It may move panels to
   another of the job's faces, or a string to another input. It moves as few panels as it can, and then
-  prefers northerly faces and fewer strings. A quote with no strings is left out.
+  prefers northerly faces, fewer strings, inputs that stay with their faces, and even lengths, in that
+  order. Of two counts that are as near, it takes the lower. A quote with no strings is left out.
 - An array that's over four thirds of its inverter's rating is pointed out, but doesn't fail.
 - "At the time" is when the job is marked as installed, whatever date is entered. A job that fails can
   be marked too, after a warning, and goes on failing. Its customer, address and notes stay editable.
