@@ -1,6 +1,6 @@
 import json
 import random
-import test_tabs { BrowserTab, css, open_tab, role }
+import test_tabs { BrowserTab, css, open_tab, role, wait }
 import ./rules/fixtures { day }
 import ./rules/job { ProductId }
 import ./rules/products { Hundredths, Panel }
@@ -39,6 +39,27 @@ test "nor does Undo go back past one, after a later change" {
   tab.click("Add a panel to string 2")
   tab.click("Undo")
   expect saved_in(tab) == theirs and tab.is_disabled("Undo")
+}
+
+test "a tab that has missed a corrected Voc doesn't put the old one back" {
+  tab = open_tab("/products")
+  var theirs = saved_in(tab)
+  theirs.save_panel(ProductId(1), Panel { ..copy theirs.panels[1], voc: 40 })
+  tab.store(:unsent, "book", json.encode(theirs), is_heard: false)
+  tab.click("Banksia 440")
+  fill(tab, "Length", "1800")
+  tab.click("Save")
+  expect saved_in(tab).panels[1].voc == 40
+
+  // What was typed is still there. The next press points out the new Voc, and the last saves both.
+  for _ in 0..2 {
+    wait(2s)
+    tab.click("Save")
+  }
+
+  expect saved_in(tab).panels[1] == Panel { ..theirs.panels[1], length: 1800 }
+  tab.visit("/jobs/4")
+  expect tab.texts(css(".over b")) == ["604.8 V"]
 }
 
 test "a change that couldn't be saved can still be undone" {
