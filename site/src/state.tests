@@ -4,6 +4,7 @@ import test_tabs { BrowserTab, css, open_tab, role, wait }
 import ./rules/fixtures { day }
 import ./rules/job { ProductId }
 import ./rules/products { Hundredths, Panel }
+import ./views/errands
 import ./views/steps { fill }
 
 with test_tabs
@@ -60,6 +61,17 @@ test "a tab that has missed a corrected Voc doesn't put the old one back" {
   expect saved_in(tab).panels[1] == Panel { ..theirs.panels[1], length: 1800 }
   tab.visit("/jobs/4")
   expect tab.texts(css(".over b")) == ["604.8 V"]
+}
+
+test "no control changes a book that its tab hasn't shown, and each says so" {
+  set_time_limit(240s)
+  errand = errands.all[each(0..errands.all.size)]
+  tab = open_tab(errand.address)
+  errand.prepare(tab)
+  theirs = install_unheard(tab, 9)
+  errand.finish(tab)
+  expect saved_in(tab) == theirs
+  expect tab.has_text(css("body"), "Another tab has changed the book")
 }
 
 test "a change that couldn't be saved can still be undone" {
