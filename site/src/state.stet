@@ -1,5 +1,6 @@
 // The book as it's saved in this browser. Every change goes through here, and can be undone.
 import browser
+import calls
 import storage
 import time
 import extra/undo
@@ -27,9 +28,22 @@ fn remember(take made: Step) {
   if not made.changes_nothing() { @history.record(replace(edit @latest, made)) }
 }
 
+// A tab that was asleep may have missed another's save. What's asked of it rests on figures that
+// have since changed, so it refuses, and shows the newer book.
+fn save<R: Owned>(make_step: pure fn(edit Book) -> R) -> R {
+  shown = copy @book
+  @slot.change((edit saved) => {
+    if saved != shown {
+      fail calls.invalid("Another tab has changed the book. Look it over, and try again.")
+    }
+
+    make_step(edit saved)
+  })
+}
+
 // For any change that leaves the installed jobs' figures alone. No other will pass `stet prove`.
 pub fn change<R: Owned>(make_change: pure fn(edit Book) -> R) -> ignorable R {
-  (made, answer) = @slot.change((edit saved) => step.amend(edit saved, make_change))
+  (made, answer) = save((edit saved) => step.amend(edit saved, make_change))
   remember(made)
   answer
 }
@@ -39,15 +53,15 @@ pub fn redesign(number: JobNumber, make_change: pure fn(edit Design)) {
 }
 
 pub fn install(number: JobNumber, day: time.Date) {
-  remember(@slot.change((edit saved) => step.install(edit saved, number, day)))
+  remember(save((edit saved) => step.install(edit saved, number, day)))
 }
 
 pub fn delete_job(number: JobNumber, _yes: Consent) {
-  remember(@slot.change((edit saved) => step.delete_job(edit saved, number)))
+  remember(save((edit saved) => step.delete_job(edit saved, number)))
 }
 
 pub fn replace_book(other: Book, _yes: Consent) {
-  remember(@slot.change((edit saved) => step.replace_book(edit saved, other)))
+  remember(save((edit saved) => step.replace_book(edit saved, other)))
 }
 
 pub fn download_unreadable() {

@@ -37,7 +37,9 @@ test "nor does Undo go back past one, after a later change" {
   tab = open_tab("/jobs/3")
   tab.click("Add a panel to string 1")
   theirs = install_unheard(tab, 4)
-  tab.click("Add a panel to string 2")
+
+  // The first press is refused, and brings the tab up to date.
+  for _ in 0..2 { tab.click("Add a panel to string 2") }
   tab.click("Undo")
   expect saved_in(tab) == theirs and tab.is_disabled("Undo")
 }

@@ -67,6 +67,8 @@ view RestoreButton() {
   action restore(file: File) {
     restart if running
 
+    // This ends any earlier offer, even one whose save was refused.
+    @chosen = none
     @chosen = if await Files.read_text(file) is some(text) {
       json.try_decode<Book>(text)
     } else {

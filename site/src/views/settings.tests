@@ -33,6 +33,17 @@ test "a backup carries the book to another device" {
   expect phone.value("Panels in string 1") == "13"
 }
 
+test "a backup that's refused for another tab's change can be chosen again" {
+  tab = open_tab("/settings")
+  tab.add_file("book.json", "application/json", json.encode(sample.sample_book()).bytes)
+  tab.store(:unsent, "book", json.encode(Book()), is_heard: false)
+  for answer in ["Another tab has changed the book.", "The book has been replaced."] {
+    tab.type(css("input[type=file]"), "book.json")
+    tab.click("Replace")
+    expect tab.has_text(css("body"), answer)
+  }
+}
+
 test "another kind of file changes nothing" {
   tab = open_tab("/settings")
   tab.add_file("other.json", "application/json", each(`{}`, "hello").bytes)
