@@ -49,3 +49,12 @@ test "a form that's open doesn't undo another tab's change" {
   first.click("Save")
   expect first.texts(css(".conditions .facts dd"))[..2] == ["-12.0 °C", "80.0 °C"]
 }
+
+test "a colder morning isn't dropped in silence when another tab has installed the job" {
+  (first, second) = (open_tab("/jobs/4"), open_tab("/jobs/4"))
+  first.click("Edit temperatures and limits")
+  fill(first, "Coldest morning", "-20")
+  for label in ["Mark installed", "Lock the record"] { second.click(label) }
+  first.click("Save")
+  expect first.has_text(css("body"), "Job 4 has been marked as installed, so this wasn't saved.")
+}
