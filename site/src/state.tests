@@ -76,6 +76,18 @@ test "no control changes a book that its tab hasn't shown, and each says so" {
   expect tab.has_text(css("body"), "Another tab has changed the book")
 }
 
+test "a job's form either saves or stays open and says why, when another tab installs the job" {
+  set_time_limit(120s)
+  errand = errands.job_forms[each(0..errands.job_forms.size)]
+  tab = open_tab(errand.address)
+  errand.prepare(tab)
+  var theirs = saved_in(tab)
+  theirs.install(3, day)
+  tab.store(:unsent, "book", json.encode(theirs))
+  errand.finish(tab)
+  expect (saved_in(tab) == theirs) == tab.is_visible(css("dialog", showing: "this wasn't saved"))
+}
+
 test "a change that couldn't be saved can still be undone" {
   tab = open_tab("/jobs/3")
   tab.click("Add a panel to string 1")

@@ -10,8 +10,7 @@ pub data Errand { address: Text, moves: List<Move> }
 
 fn errand(address: Str, moves: List<Move>) -> Errand { Errand { address, moves } }
 
-// These need job 3 to be a quote.
-pub const quote_forms: List<Errand> = [
+pub const job_forms: List<Errand> = [
   errand("/jobs/3", [
     :click("Edit temperatures and limits"),
     :fill("Hottest", "80"),
@@ -24,15 +23,15 @@ pub const quote_forms: List<Errand> = [
   errand("/jobs/3", [
     :click("Mark installed"), :enter("Installed on", "2026-12-01"), :click("Lock the record"),
   ]),
-]
-
-const other_forms: List<Errand> = [
   errand("/jobs/3", [
     :click("More"),
     :click("Edit details and notes"),
     :fill("Notes", "Dog"),
     :click("Save"),
   ]),
+]
+
+const other_forms: List<Errand> = [
   errand("/", [
     :click("New job"), :enter(css("[name=customer]"), "Ada"), :fill("Site address", "1 High St"),
     :click("Start the job"),
@@ -48,7 +47,7 @@ const other_forms: List<Errand> = [
 ]
 
 // Each of these has something typed in a dialog when it gets to its last move.
-pub const forms: List<Errand> = quote_forms + other_forms
+pub const forms: List<Errand> = job_forms + other_forms
 
 const presses: List<Errand> = [
   errand("/jobs/3", [:click("Add a panel to string 1")]),
