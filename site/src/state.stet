@@ -48,11 +48,20 @@ pub fn change<R: Owned>(make_change: pure fn(edit Book) -> R) -> ignorable R {
   answer
 }
 
+// A quote's form may still be open when another tab installs the job.
+fn refuse_if_installed(number: JobNumber) {
+  if @book.jobs.get(number) is some(job) and job.is_installed() {
+    fail calls.invalid("Job {number} has been marked as installed, so this wasn't saved.")
+  }
+}
+
 pub fn redesign(number: JobNumber, make_change: pure fn(edit Design)) {
+  refuse_if_installed(number)
   change((edit saved) => saved.redesign(number, make_change))
 }
 
 pub fn install(number: JobNumber, day: time.Date) {
+  refuse_if_installed(number)
   remember(save((edit saved) => step.install(edit saved, number, day)))
 }
 

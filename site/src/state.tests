@@ -73,7 +73,10 @@ test "no control changes a book that its tab hasn't shown, and each says so" {
   theirs = install_unheard(tab, 9)
   errand.finish(tab)
   expect saved_in(tab) == theirs
-  expect tab.has_text(css("body"), "Another tab has changed the book")
+
+  // A form stays open, so that what was typed isn't lost.
+  place = if errands.forms.has(errand) { "dialog" } else { "body" }
+  expect tab.has_text(css(place), "Another tab has changed the book")
 }
 
 test "a job's form either saves or stays open and says why, when another tab installs the job" {

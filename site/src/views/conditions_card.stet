@@ -37,7 +37,7 @@ pub view ConditionsCard(
         <ConditionsForm
           saved={conditions}
           on.save={
-            on.change(value)
+            await on.change(value)
             @is_editing = false
           }
           on.cancel={@is_editing = false}
@@ -51,9 +51,9 @@ pub view ConditionsCard(
 view ConditionsForm(saved: Conditions, on.save: Conditions, on.cancel) {
   var draft = Draft.of(saved)
 
-  fn save(change: Edit<Conditions>) { on.save(form_state.typed(change)) }
+  fn save(change: Edit<Conditions>) { await on.save(form_state.typed(change)) }
 
-  <form edits={edit @draft} key={1} on.submit={save(form)}>
+  <form edits={edit @draft} key={1} on.submit={await save(form)}>
     <div class="pairs">
       <Measure
         label="Coldest morning"

@@ -19,7 +19,7 @@ pub view SuggestForm(design: Design, kit: Kit, on.accept: Design, on.close) {
   live suggestion = if @wanted is some(count) { planner.suggest(design, kit, count) } else { none }
 
   <FormDialog title="Suggested strings" on.close={on.close()}>
-    <form on.submit={if @suggestion is some(suggested) { on.accept(suggested) }}>
+    <form on.submit={if @suggestion is some(suggested) { await on.accept(suggested) }}>
       <label>"Panels wanted" <input inputmode="numeric" value={edit @wanted} autofocus/></label>
       <div class="stack suggestion" role="status">
         match (@wanted, @suggestion) {
