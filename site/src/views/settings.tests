@@ -84,3 +84,13 @@ test "a saved book that can't be read is reported, and can be rescued" {
   tab.click("Download the unreadable book")
   expect tab.downloads()[0].body == "damaged".bytes
 }
+
+test "it can still be rescued after a click has saved the sample in its place" {
+  tab = open_tab("/products")
+  tab.store(:unsent, "book", "damaged")
+  tab.reload()
+  tab.click("Wattle 435 is in stock")
+  tab.visit("/settings")
+  tab.click("Download the unreadable book")
+  expect tab.downloads()[0].body == "damaged".bytes
+}
