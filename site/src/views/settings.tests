@@ -1,4 +1,5 @@
 import test_tabs { css, open_tab, role }
+import ./errands
 import ./steps { fill }
 
 with test_tabs
@@ -85,12 +86,26 @@ test "a saved book that can't be read is reported, and can be rescued" {
   expect tab.downloads()[0].body == "damaged".bytes
 }
 
-test "it can still be rescued after a click has saved the sample in its place" {
-  tab = open_tab("/products")
+test "it can still be rescued whatever has been saved in its place" {
+  set_time_limit(240s)
+  errand = errands.all[each(0..errands.all.size)]
+  tab = open_tab(errand.address)
   tab.store(:unsent, "book", "damaged")
   tab.reload()
-  tab.click("Wattle 435 is in stock")
-  tab.visit("/settings")
+  errand.prepare(tab)
+  errand.finish(tab)
+  expect tab.stored(:unsent, "book") != "damaged"
+
+  tab.click(role(:link, "Settings"))
   tab.click("Download the unreadable book")
-  expect tab.downloads()[0].body == "damaged".bytes
+  tab.reload()
+  tab.click("Download the unreadable book")
+  expect tab.downloads().map(file => file.text()) == ["damaged", "damaged"]
+}
+
+test "there's nothing to rescue if the book has always been readable" {
+  tab = open_tab("/settings")
+  for label in ["Empty the book", "Replace"] { tab.click(label) }
+  tab.reload()
+  expect not tab.is_visible("Download the unreadable book")
 }
