@@ -73,8 +73,13 @@ pub fn replace_book(other: Book, _yes: Consent) {
   remember(save((edit saved) => step.replace_book(edit saved, other)))
 }
 
+// The slot moves a book that it can't read to a key of its own, when it first saves over it.
+pub fn unreadable_book() -> Text? {
+  Storage.get(:unsent, if @is_unreadable { "book" } else { "book.unread" })
+}
+
 pub fn download_unreadable() {
-  text = Storage.get(:unsent, "book") else return
+  text = unreadable_book() else return
   Files.download(File([text], "unreadable-job-book.json"))
 }
 

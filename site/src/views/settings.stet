@@ -33,6 +33,7 @@ view Settings() at "/settings" in Layout {
         </button>
         <RestoreButton/>
       </div>
+      if not state.is_unreadable { <SetAside/> }
     </section>
     <section class="card stack">
       <h2>"Start again"</h2>
@@ -59,6 +60,20 @@ fn download_backup() {
   }
 
   Files.download(File([json.encode(state.book)], name))
+}
+
+// Every screen offers an unreadable book until something is saved in its place, and then this does.
+view SetAside() {
+  var is_there = state.unreadable_book() is not none
+
+  if @is_there {
+    <div class="alert warning row">
+      "An earlier book couldn't be read, and has been set aside."
+      <button class="link" on.click={state.download_unreadable()}>
+        "Download the unreadable book"
+      </button>
+    </div>
+  }
 }
 
 view RestoreButton() {
