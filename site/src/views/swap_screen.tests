@@ -115,3 +115,12 @@ test "a card says why the old strings fail, and draws the new ones" {
   expect tab.count(css("{card} .wire-2 .module")) == 7 and tab.count(css("{card} .failing")) == 0
   expect tab.count(css(".pile-unworkable .failing .module")) == 9
 }
+
+test "a job that's left out stays out, after a look at another job" {
+  tab = open_tab("/swap")
+  for label in ["Select Linh Nguyen", "Pat O'Brien"] { tab.click(label) }
+  tab.back()
+  tab.click(css("button", showing: "workable job"))
+  tab.visit("/jobs/3")
+  expect tab.texts(css(".kit dd"))[0] == "440 W"
+}
