@@ -1,3 +1,4 @@
+import random
 import test_tabs { BrowserTab, css, open_tab, role }
 
 with test_tabs
@@ -123,4 +124,30 @@ test "a job that's left out stays out, after a look at another job" {
   tab.click(css("button", showing: "workable job"))
   tab.visit("/jobs/3")
   expect tab.texts(css(".kit dd"))[0] == "440 W"
+}
+
+test "whatever has been chosen, the screen is as it was left after Back or a reload" {
+  set_time_limit(240s)
+  var dice = random.new(each(1, 2))
+  tab = open_tab("/swap")
+  for _ in 0..8 {
+    match dice.below(7) {
+      0 => tab.type("Product to replace", ["Kestrel 5K", "Jarrah 475"][dice.below(2)])
+      1 => tab.type("Each job may gain or lose", "{2 + dice.below(4)} panels")
+      2 => tab.click(css(".candidate:nth-child({1 + dice.below(3)})"))
+      3 => tab.click(css("thead input"))
+      4 => tab.click(role(:link, "Swap"))
+      else => {
+        names = tab.texts(css("tbody tr > :nth-child(2)"))
+        tab.click("Select {names[dice.below(names.size)]}")
+      }
+    }
+
+    left = tab.texts(css("main"))
+    tab.click(role(:link, "Jobs"))
+    tab.back()
+    expect tab.texts(css("main")) == left
+    tab.reload()
+    expect tab.texts(css("main")) == left
+  }
 }
