@@ -21,6 +21,8 @@ view SwapScreen(
   edit from: ProductId? = none,
   edit to: ProductId? = none,
   edit leeway: Leeway = 0,
+  // The numbers of the jobs that aren't selected, with commas between them.
+  edit skip: Text = "",
 ) at "/swap" in Layout {
   // This is chosen once, so that swapping the last job doesn't jump to another product.
   var at_first = likeliest_to_swap(state.book)
@@ -44,6 +46,7 @@ view SwapScreen(
           on.change={
             @from = value
             @to = none
+            @skip = ""
           }
         >
           <optgroup label="Panels"><PanelOptions/></optgroup>
@@ -58,13 +61,13 @@ view SwapScreen(
         </select>
       </label>
     </div>
-    <Trial key={product} from={product} to={edit @to} leeway={@leeway}/>
+    <Trial key={product} from={product} to={edit @to} skip={edit @skip} leeway={@leeway}/>
   } else {
     <p class="empty">"There are no products to swap yet."</p>
   }
 }
 
-view Trial(from: ProductId, edit to: ProductId?, leeway: Leeway) {
+view Trial(from: ProductId, edit to: ProductId?, edit skip: Text, leeway: Leeway) {
   live quotes = state.book.quotes_for(from)
     .map(number => job_list.job_row(state.book, number, state.book.jobs[number]))
   live strung = @quotes.filter(row => row.panels > 0)
@@ -84,13 +87,19 @@ view Trial(from: ProductId, edit to: ProductId?, leeway: Leeway) {
   live row_ids = @strung.map(row => "{row.number}")
   var seen = List<Text>()
 
-  // A job is selected when it joins the list, whether that's at the start or after an Undo.
-  task select_newcomers {
-    restart on @row_ids
+  // A job is selected when it joins the list, at the start or after an Undo, unless the address
+  // skips it. From then on the address follows the table, so that Back and a reload can restore it.
+  task keep_selection {
+    restart on @row_ids, @selected, @skip
 
-    newcomers = @row_ids.filter(id => not @seen.has(id) and not @table.selected.has(id))
-    for id in newcomers { @table.toggle_row(id, false) }
+    skipped = @skip.split(',').list().map(id => Text(id))
+    for id in @row_ids.filter(id => not @seen.has(id)) {
+      is_wanted = not skipped.has(id)
+      if @table.selected.has(id) != is_wanted { @table.toggle_row(id, false) }
+    }
+
     @seen = @row_ids
+    @skip = @row_ids.filter(id => not @table.selected.has(id)).join(",")
   }
 
   <div class="columns choices">
