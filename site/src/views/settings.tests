@@ -19,6 +19,14 @@ test "the usual conditions go to new jobs, and leave the others alone" {
   expect tab.texts(css(".conditions dd"))[0] == "-5.0 °C"
 }
 
+test "starting again keeps the usual conditions" {
+  tab = open_tab("/settings")
+  tab.click("Edit temperatures and limits")
+  fill(tab, "Coldest morning", "-12")
+  for label in ["Save", each("Empty the book", "Load the sample"), "Replace"] { tab.click(label) }
+  expect tab.texts(css(".conditions dd"))[0] == "-12.0 °C"
+}
+
 test "a backup carries the book to another device" {
   tab = open_tab("/jobs/9")
   tab.click("Take a panel from string 1")
