@@ -1,11 +1,12 @@
 import json
 import random
 import test_tabs { BrowserTab, css, open_tab, role, wait }
+import ./rules/electrics { Conditions }
 import ./rules/fixtures { day }
 import ./rules/job { ProductId }
 import ./rules/products { Hundredths, Panel }
 import ./views/errands
-import ./views/steps { fill }
+import ./views/steps { fill, open_with }
 
 with test_tabs
 
@@ -89,6 +90,19 @@ test "a job's form either saves or stays open and says why, when another tab ins
   tab.store(:unsent, "book", json.encode(theirs))
   errand.finish(tab)
   expect (saved_in(tab) == theirs) == tab.is_visible(css("dialog", showing: "this wasn't saved"))
+}
+
+test "the usual conditions are changed by their own form, and by no other control" {
+  set_time_limit(240s)
+  errand = errands.all[each(0..errands.all.size)]
+  var hers = sample.sample_book()
+  hers.set_usual(Conditions { coldest: -12, hottest: 85, max_volts: 550, current_factor: 1.3 })
+  tab = open_with(hers, errand.address)
+  errand.prepare(tab)
+  is_their_form = tab.is_visible(css("dialog", showing: "New jobs start with"))
+  errand.finish(tab)
+  expect saved_in(tab) != hers
+  expect (saved_in(tab).usual != hers.usual) == is_their_form
 }
 
 test "a change that couldn't be saved can still be undone" {
