@@ -41,8 +41,8 @@ view Settings() at "/settings" in Layout {
         "Either of these replaces every product, customer and job. The sample's products and people are invented."
       </p>
       <div class="row">
-        <button on.click={await replace_book(Book(), "an empty one")}>"Empty the book"</button>
-        <button on.click={await replace_book(sample.sample_book(), "the sample")}>
+        <button on.click={await start_again(Book(), "an empty one")}>"Empty the book"</button>
+        <button on.click={await start_again(sample.sample_book(), "the sample")}>
           "Load the sample"
         </button>
       </div>
@@ -111,6 +111,12 @@ view RestoreButton() {
   >
     "Restore from a file"
   </uploads.FileButton>
+}
+
+// The usual conditions belong to the installer's district, and not to the records.
+fn start_again(take fresh: Book, description: Text) {
+  fresh.set_usual(state.book.usual)
+  await replace_book(fresh, description)
 }
 
 fn replace_book(other: Book, description: Text) {
