@@ -54,4 +54,12 @@ test "an array is pointed out only once it's over four thirds of its inverter" {
     == "The array is 134% of the inverter's rating, over the usual 133%."
 }
 
+test "6.66 kW on a 5 kW inverter is within the usual 133%, and reads so" {
+  var kit = copy fixtures.kit
+  kit.panel.watts = 370
+  eighteen = design_of([20], [(1, 0, 9), (1, 1, 9)])
+  expect oversize_note(eighteen, kit) is none
+  expect array_percent(eighteen, kit) == 133
+}
+
 expect face_wiring(plain, 1) == "7 (A) + 6 (B)" and face_wiring(plain, 2) == "none"
