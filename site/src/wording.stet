@@ -130,6 +130,11 @@ pub fn face_wiring(design: Design, face: FaceId) -> Text {
 }
 
 pub fn array_percent(design: Design, kit: Kit) -> Int {
+  // It's out by less than one, and is over 133 just when the array is over four thirds.
+  spec watts = design.panel_count() * kit.panel.watts
+  claim (result - 1) * kit.inverter.watts < watts * 100 < (result + 1) * kit.inverter.watts
+  claim (result > 133) == (watts * 3 > kit.inverter.watts * 4)
+
   (design.panel_count() * kit.panel.watts * 100).ceil_div(kit.inverter.watts)
 }
 
