@@ -135,12 +135,17 @@ pub fn array_percent(design: Design, kit: Kit) -> Int {
   claim (result - 1) * kit.inverter.watts < watts * 100 < (result + 1) * kit.inverter.watts
   claim (result > 133) == (watts * 3 > kit.inverter.watts * 4)
 
-  (design.panel_count() * kit.panel.watts * 100).ceil_div(kit.inverter.watts)
+  percent = (design.panel_count() * kit.panel.watts * 100).ceil_div(kit.inverter.watts)
+  if is_oversize(design, kit) { percent } else { min(percent, 133) }
 }
 
 // Australian practice keeps an inverter at three quarters of its array or more. That isn't about
 // strings and has exceptions, so it's only pointed out.
+fn is_oversize(design: Design, kit: Kit) -> Bool {
+  design.panel_count() * kit.panel.watts * 3 > kit.inverter.watts * 4
+}
+
 pub fn oversize_note(design: Design, kit: Kit) -> Text? {
-  if design.panel_count() * kit.panel.watts * 3 <= kit.inverter.watts * 4 { return none }
+  if not is_oversize(design, kit) { return none }
   "The array is {array_percent(design, kit)}% of the inverter's rating, over the usual 133%."
 }
