@@ -19,6 +19,15 @@ test "a length that makes no sense changes nothing" {
   expect tab.value("Panels in string 1") == "14" and tab.is_disabled("Undo")
 }
 
+test "a length that's over the limit isn't shown as passing while it's being typed" {
+  // Fifteen panels give 638.28 V.
+  tab = open_tab("/jobs/4")
+  tab.type("Panels in string 1", "15")
+  expect tab.texts(css(".string .badge")) != ["Passes"]
+  tab.press("enter")
+  expect tab.texts(css(".string .badge")) == ["Fails"]
+}
+
 test "a short string and a crowded face are explained" {
   tab = open_tab("/jobs/3")
   tab.type("Panels in string 2", "3")
