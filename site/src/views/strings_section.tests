@@ -1,4 +1,7 @@
+import random
 import test_tabs { css, open_tab, wait }
+import ../rules/fixtures { book_with, design_of }
+import ./steps { open_with }
 
 with test_tabs
 
@@ -26,6 +29,29 @@ test "a length that's over the limit isn't shown as passing while it's being typ
   expect tab.texts(css(".string .badge")) != ["Passes"]
   tab.press("enter")
   expect tab.texts(css(".string .badge")) == ["Fails"]
+}
+
+test "a card's verdict and voltage are only ever those of the length in its field" {
+  set_time_limit(120s)
+  var dice = random.new(each(1, 2, 3))
+  tab = open_with(book_with([design_of([90], [(1, 0, 13)])]), "/jobs/1")
+  field = "Panels in string 1"
+  for _ in 0..25 {
+    match dice.below(5) {
+      0 => tab.type(field, ["", "0", "130", "ten"][dice.below(4)])
+      1 => tab.press_in(field, ["enter", "tab"][dice.below(2)])
+      else => tab.type(field, "{12 + dice.below(3)}")
+    }
+
+    // Each panel gives 43 V, so 13 pass.
+    saved = tab.count(css(".module"))
+    expect tab.texts(css(".string :is(.badge, .cold b)"))
+      == if tab.value(field) == "{saved}" {
+        [if saved <= 13 { "Passes" } else { "Fails" }, "{saved * 43}.0 V"]
+      } else {
+        ["Unchecked"]
+      }
+  }
 }
 
 test "a short string and a crowded face are explained" {
