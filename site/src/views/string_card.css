@@ -1,5 +1,9 @@
 .string { gap: 0.75rem; break-inside: avoid }
 .string.failing { border-color: var(--destructive) }
+.unchecked :is(.swing, .figures b, .fault) { visibility: hidden }
+
+/* Every verdict is as wide, so that no control moves as it changes. */
+.badge { min-width: 5.5rem; justify-content: center }
 
 h3 { flex: none; margin-right: 0.5rem; display: flex; align-items: center; gap: 0.5rem }
 h3::before { content: ""; width: 0.85rem; height: 0.85rem; border-radius: 50%; background: var(--wire) }

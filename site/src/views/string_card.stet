@@ -5,7 +5,8 @@ import ../rules/electrics
 import ../rules/products { Kit }
 import ../wording
 
-pub view StringCard(label: Int, string: PanelString, design: Design, kit: Kit, children: view()) {
+// While another length is being typed, the saved one's verdict and figures are hidden.
+pub view StringCard(label: Int, string: PanelString, design: Design, kit: Kit, is_typing: Bool, children: view()) {
   live faults = design.faults(kit, string)
   live hot = wording.hot_figure(design.hot_volts(kit, string))
   live cold = wording.cold_figure(design.cold_volts(kit, string))
@@ -14,12 +15,15 @@ pub view StringCard(label: Int, string: PanelString, design: Design, kit: Kit, c
   <article
     class="card stack string"
     class.failing={not @faults.is_empty()}
+    class.unchecked={is_typing}
     aria-label="String {label}"
   >
     <header class="row">
       <h3 class="wire-{label.floor_mod(6)}">"String {label}"</h3>
       children()
-      if @faults.is_empty() {
+      if is_typing {
+        <span class="badge end">"Unchecked"</span>
+      } else if @faults.is_empty() {
         <span class="badge success end">"Passes"</span>
       } else {
         <span class="badge danger end">"Fails"</span>

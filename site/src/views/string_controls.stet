@@ -9,6 +9,8 @@ pub view StringControls(
   string: PanelString,
   design: Design,
   kit: Kit,
+  // What's in the length's field, which is saved at Enter or when the field is left.
+  edit typed: Length?,
   on.change: PanelString,
 ) {
   fn set_length(count: Int) {
@@ -27,8 +29,9 @@ pub view StringControls(
     <input
       inputmode="numeric"
       aria-label="Panels in string {label}"
-      value={string.panels}
-      on.change={set_length(value)}
+      value={edit @typed}
+      on.change={if @typed is some(count) { set_length(count) }}
+      on.blur={@typed = @typed else string.panels}
     />
     <button
       class="icon"

@@ -1,6 +1,6 @@
 // A job's strings, and the ways to add them.
 import icons { Icon }
-import ../rules/design { Design, PanelString }
+import ../rules/design { Design, Length, PanelString }
 import ../rules/job { Job, JobNumber }
 import ../rules/products { Kit }
 import ../state
@@ -32,30 +32,7 @@ pub view StringsSection(number: JobNumber, job: Job, kit: Kit) {
       </p>
     }
     for label, string in job.design.strings key label {
-      <StringCard label={label} string={string} design={job.design} kit={kit}>
-        <span class="wiring" class.print-only={not job.is_installed()}>
-          {wording.describe_string(job.design, string)}
-        </span>
-        if not job.is_installed() {
-          <div class="row screen-only string-controls">
-            <StringControls
-              label={label}
-              string={string}
-              design={job.design}
-              kit={kit}
-              on.change={replace_string(number, label, value)}
-            />
-          </div>
-          <button
-            class="icon ghost screen-only"
-            aria-label="Remove string {label}"
-            data-tip="Remove"
-            on.click={remove_string(number, label)}
-          >
-            <Icon name={icons.trash_2}/>
-          </button>
-        }
-      </StringCard>
+      <JobString number={number} job={job} kit={kit} label={label} string={string}/>
     }
     if @is_suggesting {
       <SuggestForm
@@ -69,6 +46,48 @@ pub view StringsSection(number: JobNumber, job: Job, kit: Kit) {
       />
     }
   </section>
+}
+
+view JobString(number: JobNumber, job: Job, kit: Kit, label: Int, string: PanelString) {
+  var typed: Length? = string.panels
+
+  task follow_saved_length {
+    restart on string.panels
+
+    @typed = string.panels
+  }
+
+  <StringCard
+    label={label}
+    string={string}
+    design={job.design}
+    kit={kit}
+    is_typing={@typed != string.panels and not job.is_installed()}
+  >
+    <span class="wiring" class.print-only={not job.is_installed()}>
+      {wording.describe_string(job.design, string)}
+    </span>
+    if not job.is_installed() {
+      <div class="row screen-only string-controls">
+        <StringControls
+          label={label}
+          string={string}
+          design={job.design}
+          kit={kit}
+          typed={edit @typed}
+          on.change={replace_string(number, label, value)}
+        />
+      </div>
+      <button
+        class="icon ghost screen-only"
+        aria-label="Remove string {label}"
+        data-tip="Remove"
+        on.click={remove_string(number, label)}
+      >
+        <Icon name={icons.trash_2}/>
+      </button>
+    }
+  </StringCard>
 }
 
 fn use_strings(number: JobNumber, suggested: Design) {
