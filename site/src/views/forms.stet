@@ -1,9 +1,40 @@
 // The parts that every form shares.
+import router
 import widgets/dialog
 
-// A click outside does nothing, so that a slip of the hand can't lose a half-copied datasheet.
+const discard_question = "Discard what you've typed?"
+
+// A slip of the hand can't lose a half-copied datasheet: a click outside does nothing, and Escape,
+// Back and a reload all ask first.
 pub view FormDialog(title: Str, on.close, children: view()) {
-  <dialog.AlertDialog class="form-dialog" aria-label={title} on.close={on.close()}>
+  var has_typing = false
+
+  task guard_typing {
+    run while @has_typing
+
+    await router.ask_before_leaving(discard_question)
+  }
+
+  action escape() {
+    skip if running
+
+    if not @has_typing
+        or await dialog.confirm(
+          discard_question,
+          accept: "Discard",
+          decline: "Keep editing",
+          is_destructive: true,
+        ) {
+      await on.close()
+    }
+  }
+
+  <dialog.AlertDialog
+    class="form-dialog"
+    aria-label={title}
+    on.input={@has_typing = true}
+    on.close={escape()}
+  >
     <h2>{title}</h2>
     children()
   </dialog.AlertDialog>

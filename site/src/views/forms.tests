@@ -44,7 +44,7 @@ test "pressing Escape over and over loses nothing" {
   tab = open_tab("/customers")
   tab.click("New customer")
   fill(tab, "Name", "Ada")
-  for _ in 0..6 { tab.press("escape") }
-  tab.click("Save")
+  for _ in 0..7 { tab.press("escape") }
+  for label in ["Keep editing", "Save"] { tab.click(label) }
   expect tab.is_visible(role(:button, "Ada"))
 }
