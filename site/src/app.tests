@@ -1,4 +1,8 @@
 import test_tabs { css, open_tab }
+import ./rules/fixtures
+import ./rules/products { Panel }
+import ./sample
+import ./views/steps { open_with }
 
 with test_tabs
 
@@ -20,6 +24,14 @@ test "every screen fits a phone" {
     tab.visit(screen)
     expect not tab.overflows_horizontally(css("html"))
   }
+}
+
+test "a long model code doesn't push the swap screen off a phone" {
+  var book = sample.sample_book()
+  book.save_panel(none, Panel { ..fixtures.panel, name: "XYZ440N54HL4RBDV/1500V/MC4EVO2/BLACK" })
+  tab = open_with(book, "/swap?to=19")
+  tab.resize(360, 740)
+  expect not tab.overflows_horizontally(css("html"))
 }
 
 test "clicking and typing at random breaks nothing" {
