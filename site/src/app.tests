@@ -1,6 +1,6 @@
+import json
 import test_tabs { css, open_tab }
-import ./rules/fixtures
-import ./rules/products { Panel }
+import ./rules/book { Book }
 import ./sample
 import ./views/steps { open_with }
 
@@ -26,12 +26,19 @@ test "every screen fits a phone" {
   }
 }
 
-test "a long model code doesn't push the swap screen off a phone" {
-  var book = sample.sample_book()
-  book.save_panel(none, Panel { ..fixtures.panel, name: "XYZ440N54HL4RBDV/1500V/MC4EVO2/BLACK" })
-  tab = open_with(book, "/swap?to=19")
+test "and so it does when every name is a long code with no spaces" {
+  set_time_limit(120s)
+  var text = json.encode(sample.sample_book())
+  for field in [`"name":"`, `"address":"`, `"email":"`, `"notes":"`] {
+    text = text.replace(field, "{field}XYZ440N54HL4RBDV/1500V/MC4EVO2/BLACK/")
+  }
+
+  tab = open_with(json.decode<Book>(text), "/")
   tab.resize(360, 740)
-  expect not tab.overflows_horizontally(css("html"))
+  for screen in screens {
+    tab.visit(screen)
+    expect not tab.overflows_horizontally(css("html, .card, .sky, .candidate"))
+  }
 }
 
 test "clicking and typing at random breaks nothing" {
