@@ -31,6 +31,10 @@
 @media print { .screen-only { display: none } }
 @media screen { .print-only { display: none } }
 
+/* A model's code or an email address may be long, and have no spaces. */
+:is(h1, h2, p, b, dt, .two-lines, .wiring, .link) { overflow-wrap: anywhere }
+tbody .link { height: auto; white-space: normal; text-align: start }
+
 .stack > p, form > p { margin: 0 }
 section.stack > header { margin: 0 }
 .alert { max-width: none }

@@ -1,1 +1,1 @@
-.notes { padding-left: 0.75rem; border-left: 3px solid var(--sun); white-space: pre-wrap; overflow-wrap: anywhere }
+.notes { padding-left: 0.75rem; border-left: 3px solid var(--sun); white-space: pre-wrap }

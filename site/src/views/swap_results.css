@@ -1,4 +1,4 @@
-.bar { display: flex; grid-column: 1 / -1; gap: 0.5%; height: 0.5rem; overflow: hidden; border-radius: 4px }
+.bar { display: flex; width: 100%; gap: 0.5%; height: 0.5rem; overflow: hidden; border-radius: 4px }
 .bar > span { flex: 1 }
 .piece-fine { background: var(--success-mark) }
 .piece-restring { background: var(--sun) }

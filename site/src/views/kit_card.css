@@ -1,2 +1,0 @@
-/* A model's code may be long, and have no spaces. */
-b { overflow-wrap: anywhere }
