@@ -50,14 +50,17 @@ pub spec fn keeps_installed(before: Book, after: Book) -> Bool {
   }
 }
 
-// Nothing has been added, removed or changed, apart from one job's contents.
-pub spec fn Book.differs_only_in(self, number: JobNumber, before: Book) -> Bool {
+// Nothing has been added, removed or changed, apart from the jobs' contents.
+pub spec fn Book.differs_only_in_jobs(self, before: Book) -> Bool {
   identical((@panels, @inverters), (before.panels, before.inverters))
     and identical((@customers, @usual), (before.customers, before.usual))
     and @jobs.size == before.jobs.size
-    and every other, was in before.jobs {
-      @jobs.get(other) is some(now) and (other == number or identical(now, was))
-    }
+}
+
+pub spec fn Book.differs_only_in(self, number: JobNumber, before: Book) -> Bool {
+  @differs_only_in_jobs(before) and every other, was in before.jobs {
+    @jobs.get(other) is some(now) and (other == number or identical(now, was))
+  }
 }
 
 pub fn Book.new() -> Book {

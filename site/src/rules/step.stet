@@ -37,6 +37,9 @@ pub fn Step.changes_nothing(self) -> Bool { @before == @after }
 pub fn amend<R: Owned>(edit book: Book, change: pure fn(edit Book) -> R) -> (Step, R) {
   claim result.0.records(old book, book, :no_job)
 
+  // Deleting a job needs a yes, even if it's only a quote.
+  claim every number, _ in old book.jobs { book.jobs.has(number) }
+
   before = copy book
   answer = change(edit book)
   (Step { reach: :no_job, before, after: book }, answer)
@@ -44,7 +47,7 @@ pub fn amend<R: Owned>(edit book: Book, change: pure fn(edit Book) -> R) -> (Ste
 
 pub fn install(edit book: Book, number: JobNumber, day: time.Date) -> Step {
   claim result.records(old book, book, :one_job(number))
-  claim keeps_installed(old book, book)
+  claim keeps_installed(old book, book) and book.differs_only_in(number, old book)
 
   before = copy book
   book.install(number, day)
@@ -53,6 +56,9 @@ pub fn install(edit book: Book, number: JobNumber, day: time.Date) -> Step {
 
 pub fn delete_job(edit book: Book, number: JobNumber) -> Step {
   claim result.records(old book, book, :one_job(number))
+  claim every other: JobNumber {
+    identical(book.jobs.get(other), if other == number { none } else { (old book).jobs.get(other) })
+  }
 
   before = copy book
   book.remove_job(number)

@@ -99,15 +99,41 @@ pub fn Swap.apply(self, edit book: Book, number: JobNumber) -> Bool {
   true
 }
 
+// A workable job has the new product and the strings that were offered, which pass. Any other is as
+// it was.
+spec fn Swap.settles(self, book: Book, was: Job, now: Job) -> Bool {
+  if @concerns(book, was) and @new_kit(book, was) is some(kit) {
+    match verdict.judge(was.design, kit, @leeway) {
+      :fine => @gives(was.design, kit, was, now)
+      :restring(suggested) => @gives(suggested, kit, was, now)
+      :unworkable(_) => identical(now, was)
+    }
+  } else {
+    identical(now, was)
+  }
+}
+
+spec fn Swap.gives(self, offered: Design, kit: Kit, was: Job, now: Job) -> Bool {
+  @keeps_the_quote(was, now) and identical(now.design, offered) and offered.all_pass(kit)
+}
+
 // Returns how many of the jobs were swapped.
-pub fn Swap.apply_to_all(self, edit book: Book, numbers: [JobNumber]) -> Int {
+pub fn Swap.apply_to_all(self, edit book: Book, numbers: Set<JobNumber>) -> Int {
   claim keeps_installed(old book, book) and keeps_installed(book, old book)
+  claim book.differs_only_in_jobs(old book)
   claim every number, was in old book.jobs {
-    numbers.has(number) or identical(book.jobs.get(number), some(was))
+    book.jobs.get(number) is some(now)
+      and if numbers.has(number) { @settles(old book, was, now) } else { identical(now, was) }
   }
 
   var count = 0
   for number in numbers {
+    invariant every other, was in old book.jobs {
+      is_done = numbers.has(other) and not _rest.has(other)
+      book.jobs.get(other) is some(now)
+        and if is_done { @settles(old book, was, now) } else { identical(now, was) }
+    }
+
     if @apply(edit book, number) { count += 1 }
   }
 

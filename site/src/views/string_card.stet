@@ -6,7 +6,14 @@ import ../rules/products { Kit }
 import ../wording
 
 // While another length is being typed, the saved one's verdict and figures are hidden.
-pub view StringCard(label: Int, string: PanelString, design: Design, kit: Kit, is_typing: Bool, children: view()) {
+pub view StringCard(
+  label: Int,
+  string: PanelString,
+  design: Design,
+  kit: Kit,
+  is_typing: Bool,
+  children: view(),
+) {
   live faults = design.faults(kit, string)
   live hot = wording.hot_figure(design.hot_volts(kit, string))
   live cold = wording.cold_figure(design.cold_volts(kit, string))

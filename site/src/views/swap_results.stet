@@ -65,7 +65,7 @@ pub view SwapResults(swap: Swap, numbers: [JobNumber]) {
 }
 
 fn make_swap(swap: Swap, take numbers: List<JobNumber>) {
-  swapped = state.change((edit book) => swap.apply_to_all(edit book, numbers))
+  swapped = state.change((edit book) => swap.apply_to_all(edit book, Set.of(numbers)))
   toasts.show(
     "Swapped {swapped.with_noun("job", "jobs")} to the {state.book.product_name(swap.to)}.",
     kind: :success,
