@@ -177,3 +177,25 @@ test "and so it is with many sockets, long strings and a quote to keep near" (se
   design.conditions.max_volts = 43 * (shortest + dice.below(4))
   expect_the_best(design, kit_with(inputs, min_volts: 28 * shortest), 1 + dice.below(70))
 }
+
+test "and with four to six inputs to share among up to five faces" (seed: u32) {
+  set_time_limit(240s)
+  var dice = random.new(seed)
+  inputs = List.filled_by(4 + dice.below(3), _ => Input {
+    max_amps: Hundredths(10 + dice.below(25)),
+    sockets: 1 + dice.below(2),
+  })
+
+  // Small faces and few lengths keep the wirings few enough to try.
+  rooms = List.filled_by(2 + dice.below(4), _ => 2 + dice.below(9))
+  quoted = List.filled_by(
+    dice.below(6),
+    _ => (1 + dice.below(rooms.size), dice.below(6), 1 + dice.below(8)),
+  )
+  var design = design_of(rooms, quoted)
+  for _, edit face in design.faces { face.direction = Direction.all[dice.below(8)] }
+
+  shortest = 4 + dice.below(3)
+  design.conditions.max_volts = 43 * (shortest + dice.below(2))
+  expect_the_best(design, kit_with(inputs, min_volts: 28 * shortest), 1 + dice.below(40))
+}
