@@ -116,6 +116,15 @@ test "a change that couldn't be saved can still be undone" {
   }
 }
 
+test "a second change that couldn't be saved is reported too" {
+  tab = open_tab("/jobs/3")
+  tab.set_storage_full(true)
+  tab.click("Add a panel to string 1")
+  if tab.is_visible("Dismiss") { tab.click("Dismiss") }
+  for label in ["Mark installed", "Lock the record"] { tab.click(label) }
+  expect tab.has_text(css("body"), "couldn't be saved")
+}
+
 test "Undo goes back a hundred changes" {
   set_time_limit(120s)
   tab = open_tab("/jobs/9")
