@@ -125,6 +125,26 @@ test "a second change that couldn't be saved is reported too" {
   expect tab.has_text(css("body"), "couldn't be saved")
 }
 
+test "every screen warns for just as long as the latest change is unsaved" {
+  set_time_limit(120s)
+  var dice = random.new(each(1, 2))
+  tab = open_tab("/products")
+  for _ in 0..10 {
+    is_full = dice.below(3) > 0
+    tab.set_storage_full(is_full)
+    open_job(tab, 9)
+    tab.click("Add string")
+    if tab.is_visible("Dismiss") { tab.click("Dismiss") }
+    tab.click(role(:link, ["Jobs", "Products", "Customers", "Settings"][dice.below(4)]))
+    wait(10m)
+    expect tab.has_text(css("body"), "couldn't be saved") == is_full
+  }
+
+  // Nothing is lost if she then takes a backup.
+  for label in [role(:link, "Settings"), "Download"] { tab.click(label) }
+  expect json.decode<Book>(tab.downloads()[0].text()).jobs[9].design.strings.size == 11
+}
+
 test "Undo goes back a hundred changes" {
   set_time_limit(120s)
   tab = open_tab("/jobs/9")
