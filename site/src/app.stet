@@ -56,6 +56,12 @@ pub view Layout(children: view()) {
           </button>
         </div>
       }
+      if state.is_unsaved {
+        <div class="alert danger row screen-only" role="alert">
+          "Your latest changes couldn't be saved on this device, and will be lost if this tab is closed."
+          <a href="/settings">"Download a backup in Settings"</a>
+        </div>
+      }
       children()
     </main>
     <dialog.ConfirmDialog/>

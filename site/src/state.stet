@@ -16,11 +16,17 @@ var latest: Step? = none
 var history = undo.History<Step?>.new(max_steps: 100)
 
 // Undo would erase another tab's work, so a change from one ends the history.
-live slot =
-  storage.slot("book", sample.sample_book(), area: :unsent, on.outside_change: @history.clear())
+live slot = storage.slot(
+  "book",
+  sample.sample_book(),
+  area: :unsent,
+  shows_notice: false,
+  on.outside_change: @history.clear(),
+)
 
 pub live book: Book = @slot.value
 pub live is_unreadable = @slot.is_unreadable
+pub live is_unsaved = @slot.has_failed
 pub live can_undo = @history.can_undo()
 pub live can_redo = @history.can_redo()
 
