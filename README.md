@@ -12,7 +12,9 @@ which quotes survive each possible replacement. It runs in the browser, with no 
 - **Settings** has backups, and empties the sample book, whose products and people are invented.
 
 The book is kept only in this browser, so download a backup now and then. Undo goes back up to 100
-changes, until the page is reloaded or another tab changes the book.
+changes, until the page is reloaded or another tab changes the book. If a change can't be saved, every
+screen says so. A saved book that can't be read can be downloaded in Settings, even after it has been
+saved over.
 
     stet run --watch                  # serves the page
     stet prove --thorough
@@ -21,6 +23,26 @@ changes, until the page is reloaded or another tab changes the book.
 
 Serve site/dist at the top of a site, with index.html for unknown paths. The page is written in
 Stet, whose pages are experimental, and it has been tried only in Chromium.
+
+## Questions for the owner
+
+1. **Should a swap move panels to another face?** It does, before it uses any leeway. If a north face
+   is one place short, four panels may go to an unused south face, and the job is only called "Needs
+   different strings". Its card shows the move. It could instead lose the panel, or be unworkable.
+2. **Which figures were "used at the time"?** A job keeps those in the book when it's marked as
+   installed, whatever date is entered. So an edit or a swap between the real day and the marking
+   changes its record. Going by the date would need a history of each product and job.
+3. **Should a job that was marked by mistake be unlockable?** Once Undo has gone, it can only be copied
+   to a new number and deleted.
+4. **Should the check include the top of the MPPT range, or the array's size?** A job can be "Fine"
+   above that range, which isn't entered, or with an array that's over four thirds of its inverter's
+   rating, which is only pointed out.
+5. **Should the sheet show every figure that an installed job keeps?** It leaves out the faces'
+   measurements, the inverter's power, and the panel's voltage limit unless that's the lowest.
+6. **May two products have the same name?** They may now, and look alike in every list.
+7. **Are there jobs of over 100 kW on one inverter?** The page freezes while it looks for strings. On
+   four faces and six inputs that took 1 second for 227 panels, 3 for 303 and 9 for 757, and the swap
+   screen does it for each replacement.
 
 ## The check
 
@@ -54,32 +76,38 @@ screen draws, or that a call can't panic.
   job keeps its temperatures, limits, faces, details and other product, that its panel count stays
   within the leeway, and that the other jobs, the products and the customers don't change. That new
   strings pass rests on the check of each suggestion.
-- **A job that's called workable is swapped, with the strings that were offered.** Proved, if the book
-  hasn't changed in between. So is that a job is called fine exactly when its strings pass as they
-  are, that it isn't called unworkable if the search has a suggestion within the leeway, and that if
-  the voltages or the current are blamed, no wiring could pass.
+- **A job that's called workable is swapped, with the strings that were offered.** Proved, for one job
+  or several, if the book hasn't changed in between, and an unworkable one is left as it was. It's also
+  proved that a job is called fine exactly when its strings pass as they are, that it isn't called
+  unworkable if the search has a suggestion within the leeway, and that if the voltages or the current
+  are blamed, no wiring could pass.
 - **Installed jobs keep the product figures used at the time.** It's proved that installing copies
   the quote's figures, and that the job is given that copy from then on. It's proved of each change
   that a screen makes, and of undoing or redoing it, that every installed job keeps its figures,
   conditions, faces and strings. There are three exceptions, along with their Undo and Redo.
-  Installing or deleting a job reaches that job alone, and replacing the book reaches them all. A
-  screen that deletes or replaces without a yes doesn't compile, and nor does one that saves other
-  than through state.stet.
+  Installing or deleting a job reaches that job alone, and replacing the book reaches them all.
+- **A job is removed only after a yes, or by Undo or Redo.** The compiler sees to it that deleting a
+  job and replacing the book each have a yes, and that only state.stet saves. It's proved that no other
+  change removes a job. Products, customers, faces and strings are removed without asking.
 
 These are only tested:
 
 - That the search finds the best wiring, and so that a job which is unworkable for its roof or its
   panel count really is. It's proved that the search is offered all that each input could take. How it
-  combines those is compared with trying every wiring, on generated roofs of up to three faces, with
-  three inputs of up to two sockets or two of up to eight. Larger ones have examples.
+  combines those is compared with trying every wiring, on generated roofs: up to three faces with
+  three inputs of up to two sockets or two of up to eight, and up to five small faces with six inputs.
+  Larger ones have examples.
 - That state.stet saves what the proved code returns, and keeps Undo's steps in order, including in
-  two tabs at once. That swapping several jobs swaps each workable one is tested too.
-- All that the screens show and do, including the wording, the drawings and backups.
+  two tabs at once. So is that a tab which has missed another's save refuses its next change.
+- All that the screens show and do, including which jobs are selected, the wording, the drawings and
+  backups.
 - The printed sheet's words and figures, and that they fit the width of A4, under Chromium's print
-  styles. Page breaks, colours and the Print button itself have no test.
+  styles. Page breaks, colours and the Print button itself have no test. They've been tried in a PDF
+  from Chromium, which is light even on a dark device, though a test's `set_printing` stays dark.
 
-A saved book or a backup is checked as it's read, for figures out of range and missing records. That
-can't tell whether someone has edited an installed job's figures in the file.
+A saved book or a backup is checked as it's read, for figures out of range and missing customers or
+products. A string whose face is missing is let in, and fails. Nothing can tell whether someone has
+edited an installed job's figures in the file.
 
 ## What was decided where the brief is silent
 
@@ -92,12 +120,16 @@ can't tell whether someone has edited an installed job's figures in the file.
   another of the job's faces, or a string to another input. It moves as few panels as it can, and then
   prefers northerly faces, fewer strings, inputs that stay with their faces, and even lengths, in that
   order. Of two counts that are as near, it takes the lower. A quote with no strings is left out.
-- An array that's over four thirds of its inverter's rating is pointed out, but doesn't fail.
-- "At the time" is when the job is marked as installed, whatever date is entered. A job that fails can
-  be marked too, after a warning, and goes on failing. Its customer, address and notes stay editable.
+- A length that's typed is saved at Enter, or when its field is left. Until then its string is
+  "Unchecked".
+- An array's size is rounded up to a whole percent of its inverter's, except that one within four
+  thirds never reads as over 133%.
+- A job that fails can be marked as installed, after a warning, and goes on failing. An installed job's
+  customer, address and notes stay editable.
+- Emptying the book or loading the sample keeps the temperatures and limits that new jobs start with.
+  Restoring a backup brings its own.
 - An inverter has at most six inputs, since the search tries every way to share them out. A house
-  takes no noticeable time. 250 panels on four faces and six inputs took about a second, as did trying
-  20 replacements on 100 quotes.
+  takes no noticeable time, and trying 20 replacements on 100 quotes took about a second.
 
 ## Stet's parts
 
