@@ -116,11 +116,16 @@ test "a change that couldn't be saved can still be undone" {
   }
 }
 
+// A warning that can be sent away for good doesn't count.
+fn dismiss_any_notice(tab: BrowserTab) {
+  if tab.is_visible("Dismiss") { tab.click("Dismiss") }
+}
+
 test "a second change that couldn't be saved is reported too" {
   tab = open_tab("/jobs/3")
   tab.set_storage_full(true)
   tab.click("Add a panel to string 1")
-  if tab.is_visible("Dismiss") { tab.click("Dismiss") }
+  dismiss_any_notice(tab)
   for label in ["Mark installed", "Lock the record"] { tab.click(label) }
   expect tab.has_text(css("body"), "couldn't be saved")
 }
@@ -134,7 +139,7 @@ test "every screen warns for just as long as the latest change is unsaved" {
     tab.set_storage_full(is_full)
     open_job(tab, 9)
     tab.click("Add string")
-    if tab.is_visible("Dismiss") { tab.click("Dismiss") }
+    dismiss_any_notice(tab)
     tab.click(role(:link, ["Jobs", "Products", "Customers", "Settings"][dice.below(4)]))
     wait(10m)
     expect tab.has_text(css("body"), "couldn't be saved") == is_full
