@@ -24,25 +24,31 @@ saved over.
 Serve site/dist at the top of a site, with index.html for unknown paths. The page is written in
 Stet, whose pages are experimental, and it has been tried only in Chromium.
 
-## Questions for the owner
+## What the owner has decided
 
-1. **Should a swap move panels to another face?** It does, before it uses any leeway. If a north face
-   is one place short, four panels may go to an unused south face, and the job is only called "Needs
-   different strings". Its card shows the move. It could instead lose the panel, or be unworkable.
-2. **Which figures were "used at the time"?** A job keeps those in the book when it's marked as
-   installed, whatever date is entered. So an edit or a swap between the real day and the marking
-   changes its record. Going by the date would need a history of each product and job.
-3. **Should a job that was marked by mistake be unlockable?** Once Undo has gone, it can only be copied
-   to a new number and deleted.
-4. **Should the check include the top of the MPPT range, or the array's size?** A job can be "Fine"
-   above that range, which isn't entered, or with an array that's over four thirds of its inverter's
-   rating, which is only pointed out.
-5. **Should the sheet show every figure that an installed job keeps?** It leaves out the faces'
-   measurements, the inverter's power, and the panel's voltage limit unless that's the lowest.
-6. **May two products have the same name?** They may now, and look alike in every list.
-7. **Are there jobs of over 100 kW on one inverter?** The page freezes while it looks for strings. On
-   four faces and six inputs that took 1 second for 227 panels, 3 for 303 and 9 for 757, and the swap
-   screen does it for each replacement.
+- **A swap never adds a panel to a face that looks south, south-east or south-west.** Such a face may
+  keep or lose panels. A job is unworkable only if no passing wiring keeps that rule and the leeway,
+  and the nearest count on its card keeps the rule too. If an unworkable job's card blames the roof or
+  the count, it names any such faces, and says that a swap adds no panels there. Wiring by hand and
+  "Suggest strings" may use any face.
+- **A job keeps the figures that are in the book when it's marked as installed,** whatever day is
+  entered. So an edit or a swap between the real day and the marking goes into its record. The form
+  names the panel, with its watts and Voc, and the inverter. While the day is before today, it warns
+  that these are today's figures, to be checked against what was fitted.
+- **An installed job can't be unlocked once Undo has gone.** One that was marked by mistake can only be
+  copied to a new number and deleted.
+- **Every sheet has the figures for a warranty claim,** on screen and on paper, including each face's
+  width by its slope, the inverter's rated power and the panel's maximum system voltage. An installed
+  job shows the ones that it keeps.
+- **A product's form refuses a name that another panel or inverter has,** ignoring capitals and spaces
+  at its ends. A book or backup that already has such a pair opens and works, and the two look alike in
+  every list. Either one's form needs a new name before it saves.
+- **The top of the MPPT range isn't checked, and an oversized array is only pointed out.** So a job can
+  be "Fine" above that range, or with an array that's over four thirds of its inverter's rating.
+- **The search is fast enough, since no job is over 100 kW.** The page freezes while it looks for
+  strings. On four faces and six inputs that took 1 second for 227 panels, 3 for 303 and 9 for 757, and
+  the swap screen does it for each replacement.
+- **The Print button, page breaks and colours have no test,** so a change could break them unnoticed.
 
 ## The check
 
@@ -117,11 +123,13 @@ edited an installed job's figures in the file.
 - A face belongs to a job, and is one rectangle. Its panels are all in portrait or all in landscape,
   20 mm apart, so a larger replacement may not fit.
 - A swap keeps a job's panel count, unless you let it gain or lose up to five. It may move panels to
-  another of the job's faces, or a string to another input. It moves as few panels as it can, and then
-  prefers northerly faces, fewer strings, inputs that stay with their faces, and even lengths, in that
-  order. Of two counts that are as near, it takes the lower. A quote with no strings is left out.
+  another of the job's faces that isn't southerly, or a string to another input. It moves as few panels
+  as it can, and then prefers northerly faces, fewer strings, inputs that stay with their faces, and
+  even lengths, in that order. Of two counts that are as near, it takes the lower. A quote with no
+  strings is left out.
 - A length that's typed is saved at Enter, or when its field is left. Until then its string is
-  "Unchecked".
+  "Unchecked", and so is the job's "String check". If the field is left with anything but a whole
+  number from 1 to 99, the saved length comes back, with a message that gives that range.
 - An array's size is rounded up to a whole percent of its inverter's, except that one within four
   thirds never reads as over 133%.
 - A job that fails can be marked as installed, after a warning, and goes on failing. An installed job's
