@@ -1,5 +1,6 @@
 import random
 import test_tabs { BrowserTab, css, open_tab, role }
+import ./steps { fill }
 
 with test_tabs
 
@@ -150,4 +151,88 @@ test "whatever has been chosen, the screen is as it was left after Back or a rel
     tab.reload()
     expect tab.texts(css("main")) == left
   }
+}
+
+fn measure_face(tab: BrowserTab) {
+  fill(tab, "Along the gutter", "8.3")
+  fill(tab, "Up the slope", "3.7")
+  tab.click("Save")
+}
+
+fn add_face(tab: BrowserTab, facing: Str) {
+  tab.click("Add face")
+  tab.type("Name", "Back roof")
+  tab.type("Facing", facing)
+  measure_face(tab)
+}
+
+// Job 4's string of 14 fills its north face, and it has an empty face of the same size. Each has
+// room for 12 of the Jarrah 475.
+fn open_with_spare_face(facing: Str) -> BrowserTab {
+  tab = open_tab("/jobs/4")
+  tab.click("Edit North roof")
+  measure_face(tab)
+  add_face(tab, facing)
+  tab
+}
+
+fn try_swap(tab: BrowserTab, panel: Str, leeway: Int) {
+  tab.visit("/swap?leeway={leeway}")
+  tab.click(panel)
+}
+
+fn on_job_4(part: Str) -> Text { css(".outcome:has(a[href='/jobs/4']) {part}") }
+
+test "a job is unworkable if only its empty south face could keep its count" {
+  tab = open_with_spare_face("South")
+  try_swap(tab, "Jarrah 475", each(0, 1))
+  expect piles(tab)[2].contains("Pat O'Brien")
+  expect tab.texts(on_job_4(".obstacle"))
+    == ["No wiring of 14 panels fits this roof and inverter. The nearest has 12."]
+}
+
+test "with enough leeway it loses panels, and its south face stays empty" {
+  tab = open_with_spare_face("South")
+  try_swap(tab, "Jarrah 475", 2)
+  expect piles(tab)[1].contains("Pat O'Brien")
+  expect tab.texts(on_job_4("dd"))
+    == ["14 (A) → 12 (A)", "none", "595.8 V → 550.8 V", "14 → 12", "6.16 kW → 5.70 kW"]
+  tab.click("Swap job 4")
+  tab.visit("/jobs/4")
+  expect tab.texts(css("figcaption small")) == ["12 of 12 places", "0 of 12 places"]
+}
+
+test "a south-east face may keep or lose its panels, but gains none" {
+  tab = open_tab("/jobs/4")
+  add_face(tab, "South-east")
+  tab.click("Add string")
+  for (label, panels) in [(1, 12), (2, 4)] {
+    tab.type("Panels in string {label}", "{panels}")
+    tab.press("enter")
+  }
+
+  try_swap(tab, "Jarrah 475", 0)
+  expect piles(tab)[0].contains("Pat O'Brien")
+  expect tab.texts(on_job_4("dd"))[..2] == ["12 (A)", "4 (B)"]
+  try_swap(tab, "Wattle 435", 0)
+  expect piles(tab)[1].contains("Pat O'Brien")
+  expect tab.texts(on_job_4("dd"))[..2] == ["12 (A) → 8 (A) + 8 (B)", "4 (B) → none"]
+}
+
+test "a west face may gain panels, at any leeway" {
+  tab = open_with_spare_face("West")
+  for leeway in 0..=5 {
+    try_swap(tab, "Jarrah 475", leeway)
+    expect piles(tab)[1].contains("Pat O'Brien")
+    expect tab.texts(on_job_4("dd"))[..2] == ["14 (A) → 11 (A)", "none → 3 (B)"]
+  }
+}
+
+test "strings that are suggested on the job's own sheet may use its south face" {
+  tab = open_with_spare_face("South")
+  tab.type("Panel", "Jarrah 475")
+  tab.click("Suggest strings")
+  expect tab.value("Panels wanted") == "14"
+  expect tab.texts(css(".suggestion li div"))
+    == ["11 panels · North roof · Input A", "3 panels · Back roof · Input B"]
 }
