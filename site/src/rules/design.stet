@@ -134,6 +134,13 @@ pub spec fn Design.laid_on(self, face: FaceId) -> Int {
   @strings.values().filter(string => string.face == face).sum(string => string.panels)
 }
 
+// No face that looks south, south-east or south-west has more panels than it was quoted with.
+pub spec fn Design.spares_the_south(self, quoted: Design) -> Bool {
+  every id, face in quoted.faces {
+    if face.direction is :south_east | :south | :south_west { @laid_on(id) <= quoted.laid_on(id) }
+  }
+}
+
 pub spec fn Design.overloads(self, kit: Kit, index: InputIndex) -> Bool {
   amps = electrics.amps_formula(@wired_to(index), kit.panel, @conditions.current_factor)
   kit.inverter.inputs.get(index) is some(input) and amps > input.max_amps.units * 100

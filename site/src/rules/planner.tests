@@ -2,6 +2,7 @@ import random
 import ./fixtures { design_of }
 import ./products { Hundredths, Input, Inverter, Panel }
 import ./roof { Direction }
+import ./verdict
 
 fn strings_for(design: Design, wanted: Int, kit: Kit = fixtures.kit) -> List<(Int, Int, Int)> {
   suggested = suggest(design, kit, wanted) else return []
@@ -133,6 +134,36 @@ fn expect_the_best(design: Design, kit: Kit, wanted: Int) {
   wirings = passing_wirings(Design { ..design, strings: Map() }, kit)
   expect suggest(design, kit, wanted).map(found => rank(found, design, wanted))
     == wirings.map(wiring => rank(wiring, design, wanted)).min()
+  expect_the_best_swap(design, kit, wirings)
+}
+
+fn adds_to_the_south(wiring: Design, quoted: Design) -> Bool {
+  quoted.faces.any((id, face) => {
+    face.direction.label.starts_with("South") and wiring.panels_on(id) > quoted.panels_on(id)
+  })
+}
+
+// A swap gets the best wiring that adds nothing to a southerly face. It's unworkable just if none
+// of those is within the leeway, and then its nearest count is the best one's.
+fn expect_the_best_swap(quoted: Design, kit: Kit, wirings: [Design]) {
+  wanted = quoted.panel_count()
+  best = wirings
+    .filter(wiring => not adds_to_the_south(wiring, quoted))
+    .map(wiring => rank(wiring, quoted, wanted))
+    .min()
+
+  for leeway in 0..=5 {
+    match verdict.judge(quoted, kit, leeway) {
+      :fine => expect quoted.all_pass(kit)
+      :restring(found) => {
+        expect not adds_to_the_south(found, quoted)
+        expect best is some(ranks) and ranks[0] <= leeway and ranks == rank(found, quoted, wanted)
+      }
+      :unworkable(:too_far(nearest)) =>
+        expect best is some(ranks) and ranks[0] > leeway and ranks[1] == nearest
+      :unworkable(_) => expect best is none
+    }
+  }
 }
 
 type Room = Int where 0 <= it <= 12
@@ -198,4 +229,24 @@ test "and with four to six inputs to share among up to five faces" (seed: u32) {
   shortest = 4 + dice.below(3)
   design.conditions.max_volts = 43 * (shortest + dice.below(2))
   expect_the_best(design, kit_with(inputs, min_volts: 28 * shortest), 1 + dice.below(40))
+}
+
+test "and when a quote has outgrown its faces, whichever way they look" (seed: u32) {
+  set_time_limit(120s)
+  var dice = random.new(seed)
+  rooms = List.filled_by(2 + dice.below(2), _ => 3 + dice.below(12))
+  inputs = List.filled_by(3, _ => Input { max_amps: 25, sockets: 1 + dice.below(2) })
+
+  // A face may be empty, have places to spare, or be up to three places short.
+  var quoted = List<(Int, Int, Int)>()
+  for i, room in rooms {
+    if i == 0 or dice.below(3) > 0 { quoted.push((i + 1, i, max(1, room + 3 - dice.below(7)))) }
+  }
+
+  var design = design_of(rooms, quoted)
+  for _, edit face in design.faces { face.direction = Direction.all[dice.below(8)] }
+
+  shortest = 3 + dice.below(4)
+  design.conditions.max_volts = 43 * (shortest + dice.below(5))
+  expect_the_best(design, kit_with(inputs, min_volts: 28 * shortest), design.panel_count())
 }

@@ -52,12 +52,15 @@ pub fn Swap.outcomes(self, book: Book, numbers: [JobNumber]) -> List<Outcome> {
   numbers.filter_map(number => @outcome(book, number))
 }
 
-// Only the one product and the strings have changed, and the panel count is within the leeway.
+// Only the one product and the strings have changed, the panel count is within the leeway, and no
+// southerly face has gained a panel.
 spec fn Swap.keeps_the_quote(self, was: Job, now: Job) -> Bool {
   design = Design { ..was.design, strings: now.design.strings }
   has_new_panel = was.panel == @from and identical(now, Job { ..was, panel: @to, design })
   has_new_inverter = was.inverter == @from and identical(now, Job { ..was, inverter: @to, design })
-  (has_new_panel or has_new_inverter) and -@leeway <= panels_in(now) - panels_in(was) <= @leeway
+  (has_new_panel or has_new_inverter)
+    and -@leeway <= panels_in(now) - panels_in(was) <= @leeway
+    and now.design.spares_the_south(was.design)
 }
 
 spec fn panels_in(job: Job) -> Int { job.design.strings.values().sum(string => string.panels) }

@@ -23,6 +23,7 @@ pub fn judge(design: Design, kit: Kit, leeway: Leeway) -> Verdict {
     suggested.all_pass(kit)
       and identical(suggested, Design { ..design, strings: suggested.strings })
       and -leeway <= suggested.panel_count() - design.panel_count() <= leeway
+      and suggested.spares_the_south(design)
   }
 
   // A job isn't given up if the search has a suggestion within the leeway.
