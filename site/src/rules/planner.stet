@@ -5,6 +5,10 @@ import ./electrics
 import ./feeds { Feed }
 import ./products { Kit }
 
+// A new layout may use any face. A swap changes one that the customer has agreed to, so it adds no
+// panels to a southerly face.
+pub type Purpose = new_layout | swap
+
 // What's wrong with a plan, from most to least important.
 data Cost {
   // Panels that are added to a face or taken off one.
@@ -25,7 +29,7 @@ type Plans = Map<Int, Plan>
 
 // Restrings a design with as near to `wanted` panels as can pass, or the fewer of two that are as
 // near. Returns none if not even one string can pass.
-pub fn suggest(design: Design, kit: Kit, wanted: Int) -> Design? {
+pub fn suggest(design: Design, kit: Kit, wanted: Int, purpose: Purpose) -> Design? {
   claim if result is some(suggested) {
     suggested.all_pass(kit)
       and identical(suggested, Design { ..design, strings: suggested.strings })
@@ -43,12 +47,30 @@ pub fn suggest(design: Design, kit: Kit, wanted: Int) -> Design? {
     }
   }
 
-  suggested = Design { ..design, strings: number_strings(try best_plan(design, kit, wanted)) }
+  claim if purpose == :swap and result is some(suggested) { suggested.spares_the_south(design) }
+
+  plan = try best_plan(design, kit, wanted, purpose)
+  suggested = Design { ..design, strings: number_strings(plan) }
   if not suggested.all_pass(kit) { panic("the search proposed a string that doesn't pass") }
+  if design.faces.any((id, _) => suggested.panels_on(id) > allowance(design, kit, id, purpose)) {
+    panic("the search proposed more panels than a face may have")
+  }
+
   suggested
 }
 
-fn best_plan(design: Design, kit: Kit, wanted: Int) -> Plan? {
+// The most panels that a face may be given.
+fn allowance(design: Design, kit: Kit, id: FaceId, purpose: Purpose) -> Int {
+  face = design.faces[id]
+  room = face.room(kit.panel)
+  if purpose == :swap and face.direction.is_southerly() {
+    min(room, design.panels_on(id))
+  } else {
+    room
+  }
+}
+
+fn best_plan(design: Design, kit: Kit, wanted: Int, purpose: Purpose) -> Plan? {
   // A plan with more panels than this could drop a string, or shorten one input's, and be nearer.
   most = wanted + max(electrics.shortest_string(kit, design.conditions), products.max_sockets)
   ways = feeds.ways(kit, design.conditions, most)
@@ -56,7 +78,9 @@ fn best_plan(design: Design, kit: Kit, wanted: Int) -> Plan? {
   var by_inputs = List.filled(ways.size, Plans())
   by_inputs[0][0] = Plan {}
   for id, _ in design.faces {
-    by_inputs = combine(by_inputs, ways.map(choices => face_plans(design, kit, id, choices)), most)
+    allowed = allowance(design, kit, id, purpose)
+    next_face = ways.map(choices => face_plans(design, id, allowed, choices))
+    by_inputs = combine(by_inputs, next_face, most)
   }
 
   by_inputs
@@ -65,16 +89,15 @@ fn best_plan(design: Design, kit: Kit, wanted: Int) -> Plan? {
     .min_by(plan => ((plan.panels - wanted).abs(), plan.panels, plan.cost))
 }
 
-// Prices each of the ways that one face has room for.
-fn face_plans(design: Design, kit: Kit, id: FaceId, ways: feeds.Ways) -> Plans {
-  face = design.faces[id]
-  (room, had) = (face.room(kit.panel), design.panels_on(id))
+// Prices each of the ways to put up to `allowed` panels on one face.
+fn face_plans(design: Design, id: FaceId, allowed: Int, ways: feeds.Ways) -> Plans {
+  (face, had) = (design.faces[id], design.panels_on(id))
   old_inputs =
     design.strings.values().filter(string => string.face == id).map(string => string.input)
 
   var plans = Plans()
   for panels, way in ways {
-    if panels > room { continue }
+    if panels > allowed { continue }
     cost = Cost {
       moved: (panels - had).abs(),
       shade: panels * face.direction.shade,

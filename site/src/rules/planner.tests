@@ -5,7 +5,7 @@ import ./roof { Direction }
 import ./verdict
 
 fn strings_for(design: Design, wanted: Int, kit: Kit = fixtures.kit) -> List<(Int, Int, Int)> {
-  suggested = suggest(design, kit, wanted) else return []
+  suggested = suggest(design, kit, wanted, :new_layout) else return []
   suggested.strings.values()
     .map(string => (Int(string.face), Int(string.input), Int(string.panels)))
 }
@@ -132,7 +132,7 @@ fn rank(wiring: Design, quoted: Design, wanted: Int) -> List<Int> {
 
 fn expect_the_best(design: Design, kit: Kit, wanted: Int) {
   wirings = passing_wirings(Design { ..design, strings: Map() }, kit)
-  expect suggest(design, kit, wanted).map(found => rank(found, design, wanted))
+  expect suggest(design, kit, wanted, :new_layout).map(found => rank(found, design, wanted))
     == wirings.map(wiring => rank(wiring, design, wanted)).min()
   expect_the_best_swap(design, kit, wirings)
 }

@@ -18,6 +18,12 @@ pub table Direction | label: Str   | bearing: Int | shade: Int {
   north_west        | "North-west" | 315          | 1
 }
 
+pub fn Direction.is_southerly(self) -> Bool {
+  claim result == (self is :south_east | :south | :south_west)
+
+  90 < @bearing < 270
+}
+
 // The rectangle of one roof plane that panels may cover, along the gutter and up the slope.
 pub data Face { name: Name, direction: Direction = :north, width: Metres, slope: Metres }
 

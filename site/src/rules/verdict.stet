@@ -27,7 +27,7 @@ pub fn judge(design: Design, kit: Kit, leeway: Leeway) -> Verdict {
   }
 
   // A job isn't given up if the search has a suggestion within the leeway.
-  claim if planner.suggest(design, kit, design.panel_count()) returns some(suggested)
+  claim if planner.suggest(design, kit, design.panel_count(), :swap) returns some(suggested)
       and -leeway <= suggested.panel_count() - design.panel_count() <= leeway {
     result is not :unworkable(_)
   }
@@ -35,7 +35,8 @@ pub fn judge(design: Design, kit: Kit, leeway: Leeway) -> Verdict {
   if design.all_pass(kit) { return :fine }
 
   wanted = design.panel_count()
-  suggested = planner.suggest(design, kit, wanted) else return :unworkable(obstacle(design, kit))
+  suggested =
+    planner.suggest(design, kit, wanted, :swap) else return :unworkable(obstacle(design, kit))
   nearest = suggested.panel_count()
   if (nearest - wanted).abs() > leeway { return :unworkable(:too_far(nearest)) }
   :restring(suggested)

@@ -16,7 +16,11 @@ fn first_guess(design: Design, kit: Kit) -> Wanted? {
 
 pub view SuggestForm(design: Design, kit: Kit, on.accept: Design, on.close) {
   var wanted = first_guess(design, kit)
-  live suggestion = if @wanted is some(count) { planner.suggest(design, kit, count) } else { none }
+  live suggestion = if @wanted is some(count) {
+    planner.suggest(design, kit, count, :new_layout)
+  } else {
+    none
+  }
 
   <FormDialog title="Suggested strings" on.close={on.close()}>
     <form on.submit={if @suggestion is some(suggested) { await on.accept(suggested) }}>
