@@ -122,6 +122,20 @@ pub fn explain_obstacle(obstacle: Obstacle, design: Design, kit: Kit) -> Text {
   }
 }
 
+// A swap's roof may seem to have room to spare, so this also names the faces that it can't add to.
+pub fn explain_unworkable(obstacle: Obstacle, design: Design, kit: Kit) -> Text {
+  reason = explain_obstacle(obstacle, design, kit)
+  southerly = design.faces.values()
+    .filter(face => face.direction.is_southerly())
+    .map(face => "the {face.direction.label.lower_ascii()} face ({face.name})")
+
+  if obstacle is :no_room(_) | :too_far(_) and not southerly.is_empty() {
+    "{reason} A swap adds no panels to {southerly.join(" or ")}."
+  } else {
+    reason
+  }
+}
+
 // The lengths and inputs of one face's strings, as in "7 (A) + 6 (B)".
 pub fn face_wiring(design: Design, face: FaceId) -> Text {
   strings = design.strings.values().filter(string => string.face == face)

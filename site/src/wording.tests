@@ -1,4 +1,5 @@
 import ./rules/fixtures { design_of }
+import ./rules/roof { Direction }
 
 const plain = design_of([20, 20], [(1, 0, 7), (1, 1, 6)])
 
@@ -43,6 +44,23 @@ test "each obstacle is explained with its own figures" {
     ),
   )
   expect explain_obstacle(obstacle, plain, fixtures.kit) == words
+}
+
+test "a swap's card names the southerly faces, if it blames the roof or the count" {
+  var roof = design_of(List.filled(8, 9), [])
+  for i, direction in Direction.all { roof.faces[FaceId(i + 1)].direction = direction }
+
+  note = " A swap adds no panels to the south-east face (Face 4) or the south face (Face 5) or the south-west face (Face 6)."
+  (obstacle, added) = each(
+    (Obstacle.no_room(4), note),
+    (Obstacle.too_far(11), note),
+    (Obstacle.no_length(4, 2), ""),
+    (Obstacle.too_long(118), ""),
+    (Obstacle.too_much_current, ""),
+  )
+  kit = fixtures.kit
+  expect explain_unworkable(obstacle, roof, kit) == explain_obstacle(obstacle, roof, kit) + added
+  expect explain_unworkable(obstacle, plain, kit) == explain_obstacle(obstacle, plain, kit)
 }
 
 test "an array is pointed out only once it's over four thirds of its inverter" {

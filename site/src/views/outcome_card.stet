@@ -25,7 +25,7 @@ pub view OutcomeCard(outcome: Outcome, on.swap) {
     </div>
     if first_fault(was, kit) is some(fault) { <small class="muted why">{fault}</small> }
     if outcome.verdict is :unworkable(obstacle) {
-      <p class="obstacle">{wording.explain_obstacle(obstacle, was, kit)}</p>
+      <p class="obstacle">{wording.explain_unworkable(obstacle, was, kit)}</p>
     } else {
       <dl class="facts">
         for id, face in now.faces key id {

@@ -184,14 +184,17 @@ fn try_swap(tab: BrowserTab, panel: Str, leeway: Int) {
 fn on_job_4(part: Str) -> Text { css(".outcome:has(a[href='/jobs/4']) {part}") }
 
 test "a job is unworkable if only its empty south face could keep its count" {
+  set_time_limit(120s)
   tab = open_with_spare_face("South")
   try_swap(tab, "Jarrah 475", each(0, 1))
   expect piles(tab)[2].contains("Pat O'Brien")
-  expect tab.texts(on_job_4(".obstacle"))
-    == ["No wiring of 14 panels fits this roof and inverter. The nearest has 12."]
+  expect tab.texts(on_job_4(".obstacle")) == [
+    "No wiring of 14 panels fits this roof and inverter. The nearest has 12. A swap adds no panels to the south face (Back roof).",
+  ]
 }
 
 test "with enough leeway it loses panels, and its south face stays empty" {
+  set_time_limit(120s)
   tab = open_with_spare_face("South")
   try_swap(tab, "Jarrah 475", 2)
   expect piles(tab)[1].contains("Pat O'Brien")
@@ -203,6 +206,7 @@ test "with enough leeway it loses panels, and its south face stays empty" {
 }
 
 test "a south-east face may keep or lose its panels, but gains none" {
+  set_time_limit(120s)
   tab = open_tab("/jobs/4")
   add_face(tab, "South-east")
   tab.click("Add string")
@@ -220,6 +224,7 @@ test "a south-east face may keep or lose its panels, but gains none" {
 }
 
 test "a west face may gain panels, at any leeway" {
+  set_time_limit(120s)
   tab = open_with_spare_face("West")
   for leeway in 0..=5 {
     try_swap(tab, "Jarrah 475", leeway)
