@@ -5,6 +5,7 @@ import form_state
 import locale
 import time
 import ../rules/job { Details, JobNumber }
+import ../rules/products { Kit }
 import ../state
 import ./forms { Field, FormButtons, FormDialog }
 
@@ -32,8 +33,17 @@ pub view DetailsForm(number: JobNumber, saved: Details, on.close) {
   </FormDialog>
 }
 
-pub view InstallForm(number: JobNumber, passes: Bool, on.close) {
+pub view InstallForm(number: JobNumber, kit: Kit, passes: Bool, on.close) {
   var today = locale.local_date(Clock.now())
+  var entered = @today
+
+  // The form may be left open overnight.
+  task follow_the_date {
+    loop {
+      await sleep(1m)
+      @today = locale.local_date(Clock.now())
+    }
+  }
 
   fn install(day: time.Date) {
     if @today is some(latest) and day > latest {
@@ -45,13 +55,22 @@ pub view InstallForm(number: JobNumber, passes: Bool, on.close) {
   }
 
   <FormDialog title="Mark job {number} as installed" on.close={on.close()}>
-    // allow(unchecked-edit): The form only suggests today, and replaces no saved date.
     <form on.submit={install(form)}>
       <p>"This locks its strings, and keeps a copy of its products' figures as they are now."</p>
+      <dl class="facts">
+        <dt>"Panel"</dt>
+        <dd><b>{kit.panel.name}</b>", {kit.panel.watts} W, Voc {kit.panel.voc} V"</dd>
+        <dt>"Inverter"</dt><dd><b>{kit.inverter.name}</b></dd>
+      </dl>
       if not passes {
         <p class="alert danger">"This job hasn't passed its check, and its record will say so."</p>
       }
-      <Field label="Installed on"><input type="date" name="day" value={@today}/></Field>
+      <Field label="Installed on"><input type="date" name="day" value={edit @entered}/></Field>
+      if @entered is some(day) and @today is some(latest) and day < latest {
+        <p class="alert warning" role="status">
+          "These are today's figures. Check them against what was fitted."
+        </p>
+      }
       <FormButtons accept="Lock the record" on.cancel={on.close()}/>
     </form>
   </FormDialog>

@@ -49,6 +49,7 @@ pub view JobHeader(number: JobNumber, job: Job, kit: Kit) {
   if @is_installing {
     <InstallForm
       number={number}
+      kit={kit}
       passes={job.design.all_pass(kit)}
       on.close={@is_installing = false}
     />

@@ -1,4 +1,5 @@
-import test_tabs { css, open_tab }
+import test_tabs { css, open_blank_tab, open_tab, wait }
+import time
 import ./steps { fill }
 
 with test_tabs
@@ -41,6 +42,63 @@ test "installing a job that fails doesn't make it pass" {
   expect tab.is_visible(css(".installed")) and tab.texts(css(".string .badge")) == ["Fails"]
   tab.click("Undo")
   expect tab.is_visible("Mark installed")
+}
+
+const backdated = "These are today's figures. Check them against what was fitted."
+
+fn days_from_now(days: Int) -> Text { "{time.date(Clock.now() + 24h * days)}" }
+
+test "the form names what it will lock, and warns while the day is before today" {
+  tab = open_tab("/swap")
+  tab.click("Swap job 3")
+  tab.visit("/jobs/3")
+  tab.click("Mark installed")
+  expect tab.texts(css("dialog dd")) == ["Wattle 435, 435 W, Voc 52.60 V", "Kestrel 5K"]
+  expect tab.value("Installed on") == days_from_now(0) and not tab.is_visible(backdated)
+  for days in [-400, 1, -1, 0, -1] {
+    tab.type("Installed on", days_from_now(days))
+    expect tab.is_visible(backdated) == (days < 0)
+  }
+
+  tab.click("Lock the record")
+  expect tab.has_text(css(".installed"), "Installed 28 Feb 2027.")
+  expect tab.texts(css(".kit b")) == ["Wattle 435", "Kestrel 5K"]
+  expect tab.texts(css(".kit dd"))[..2] == ["435 W", "52.60 V, 44.30 V"]
+}
+
+test "a job isn't locked without a day" {
+  tab = open_tab("/jobs/3")
+  tab.click("Mark installed")
+  tab.type("Installed on", "")
+  tab.click("Lock the record")
+  expect tab.count(css(".field-error")) == 1 and tab.is_disabled("Undo")
+}
+
+test "today is the installer's own, and ends at her midnight with the form open" {
+  // A test begins on 1 March at 09:00 UTC, which is 20:00 in Sydney.
+  tab = open_blank_tab()
+  tab.set_time_zone("Australia/Sydney")
+  tab.visit("/jobs/3")
+  tab.click("Mark installed")
+  wait(3h)
+  expect not tab.is_visible(backdated)
+  wait(2h)
+  expect tab.value("Installed on") == "2027-03-01" and tab.is_visible(backdated)
+  tab.type("Installed on", "2027-03-02")
+  expect not tab.is_visible(backdated)
+  tab.click("Lock the record")
+  expect tab.has_text(css(".installed"), "Installed 2 Mar 2027.")
+}
+
+test "an open form shows another tab's swap, and locks what it shows" {
+  (first, second) = (open_tab("/jobs/3"), open_tab("/swap"))
+  first.click("Mark installed")
+  expect first.texts(css("dialog dd"))[0] == "Banksia 440, 440 W, Voc 39.40 V"
+  second.click("Swap job 3")
+  wait(2s)
+  expect first.texts(css("dialog dd"))[0] == "Wattle 435, 435 W, Voc 52.60 V"
+  first.click("Lock the record")
+  expect first.is_visible(css(".installed")) and first.texts(css(".kit b"))[0] == "Wattle 435"
 }
 
 test "an installed job's notes can still be written" {
