@@ -24,6 +24,7 @@ pub view KitCard(number: JobNumber, job: Job, kit: Kit) {
       <dt>"Power"</dt><dd>"{panel.watts} W"</dd>
       <dt>"Voc, Vmp"</dt><dd>"{panel.voc} V, {panel.vmp} V"</dd>
       <dt>"Isc"</dt><dd>"{panel.isc} A"</dd>
+      <dt>"Max. system voltage"</dt><dd>"{panel.max_volts} V"</dd>
       <dt>"Size"</dt><dd>"{panel.length} × {panel.width} mm"</dd>
     </dl>
     if not job.is_installed() {
@@ -38,6 +39,7 @@ pub view KitCard(number: JobNumber, job: Job, kit: Kit) {
     }
     <b class.print-only={not job.is_installed()}>{inverter.name}</b>
     <dl class="facts">
+      <dt>"Rated power"</dt><dd>"{inverter.watts} W"</dd>
       <dt>"Voltage"</dt><dd>"{inverter.min_volts} to {inverter.max_volts} V"</dd>
       for i, input in inverter.inputs key i {
         <dt>{wording.input_name(i)}</dt>

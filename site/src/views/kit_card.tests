@@ -6,8 +6,8 @@ test "another panel changes the figures" {
   tab = open_tab("/jobs/3")
   tab.type("Panel", "Wattle 435")
   expect tab.texts(css(".kit dd")) == [
-    "435 W", "52.60 V, 44.30 V", "10.70 A", "1762 × 1134 mm", "90 to 600 V", "20.00 A, 1 string",
-    "20.00 A, 1 string",
+    "435 W", "52.60 V, 44.30 V", "10.70 A", "1500 V", "1762 × 1134 mm", "5000 W", "90 to 600 V",
+    "20.00 A, 1 string", "20.00 A, 1 string",
   ]
   expect tab.texts(css(".cold b")) == ["452.4 V", "395.9 V"]
 }

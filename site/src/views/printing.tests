@@ -24,6 +24,7 @@ test "a quote's sheet has its site, products, wiring and figures, and no control
     == ["Eleni Pappas", "Job 5 · 9 Quartz Ct, Bendigo VIC · 02 5550 0144"]
   expect tab.texts(css(".totals dd")) == ["Passes", "10.12 kW", "4 to 14", "127%"]
   expect tab.texts(css("figcaption b")) == ["North roof", "East roof", "West roof"]
+  expect tab.texts(css(".size")) == ["7.10 by 3.70 m", "4.80 by 3.70 m", "4.80 by 3.70 m"]
   expect tab.texts(css(".run text")) == ["1", "2", "3"]
   expect tab.bounding_boxes(css(".module")).size == 23
   expect tab.texts(css(".string h3")) == ["String 1", "String 2", "String 3"]
@@ -39,8 +40,8 @@ test "a quote's sheet has its site, products, wiring and figures, and no control
   expect tab.texts(css(".figures > :last-child b")) == ["17.38 A", "17.38 A", "17.38 A"]
   expect tab.texts(css(".figures small"))[..3] == ["needs 90 V", "limit 600 V", "limit 20.00 A"]
   expect tab.texts(css(".kit :is(b, dd)")) == [
-    "Banksia 440", "440 W", "39.40 V, 32.80 V", "13.90 A", "1762 × 1134 mm", "Kestrel 8K",
-    "90 to 600 V", "20.00 A, 1 string", "20.00 A, 1 string", "20.00 A, 1 string",
+    "Banksia 440", "440 W", "39.40 V, 32.80 V", "13.90 A", "1500 V", "1762 × 1134 mm", "Kestrel 8K",
+    "8000 W", "90 to 600 V", "20.00 A, 1 string", "20.00 A, 1 string", "20.00 A, 1 string",
   ]
   expect tab.texts(css(".conditions dd")) == ["-5.0 °C", "75.0 °C", "600 V", "× 1.25"]
   expect tab.texts(css(".working b"))
@@ -85,9 +86,35 @@ test "an installed job's sheet has its date, and the figures from that time" {
   expect tab.texts(css(".cold b")) == ["382.1 V", "254.8 V"]
 }
 
+fn warranty_figures(tab: BrowserTab) -> List<Text> {
+  (labels, figures) = (tab.texts(css(".kit dt")), tab.texts(css(".kit dd")))
+  ["Max. system voltage", "Rated power"].filter_map(label => figures[try labels.find(label)])
+    + tab.texts(css(".size"))
+}
+
+test "the figures for a warranty claim are on screen and on paper, as an installed job kept them" {
+  set_time_limit(120s)
+  tab = open_tab("/products")
+  for (product, label, text) in [
+    ("Mulga 370", "system voltage", "1000"),
+    ("Kestrel 5K", "Rated", "6000"),
+  ] {
+    tab.click(product)
+    fill(tab, label, text)
+    tab.click("Save")
+  }
+
+  tab.visit("/jobs/3")
+  tab.type("Panel", "Mulga 370")
+  if each(false, true) { on_paper(tab) }
+  expect warranty_figures(tab) == ["1000 V", "6000 W", "6.00 by 4.00 m", "4.80 by 3.90 m"]
+  tab.visit("/jobs/1")
+  expect warranty_figures(tab) == ["1500 V", "5000 W", "5.50 by 3.80 m", "4.40 by 3.70 m"]
+}
+
 test "nothing runs off the paper or out of its card, on a large job with long names" {
   set_time_limit(120s)
-  var design = design_of([60, 40, 30, 8], List.filled_by(12, i => (i / 4 + 1, i / 2, 7)))
+  var design = design_of([60, 40, 30, 8, 1, 1], List.filled_by(12, i => (i / 4 + 1, i / 2, 7)))
   for _, edit face in design.faces { face.name = "Machinery shed, behind the water tanks" }
   var large = book_with([design])
   large.save_panel(fixtures.panel_id, Panel {

@@ -77,6 +77,7 @@ view Caption(face: Face, used: Int, room: Int, children: view()) {
     </span>
     <div>
       <b>{face.name}</b>
+      <span class="size">"{face.width} by {face.slope} m"</span>
       <small class.overfull={used > room}>
         if used > room { "No room for {used - room} of {used}" } else { "{used} of {room} places" }
       </small>
