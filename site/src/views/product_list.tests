@@ -1,4 +1,6 @@
-import test_tabs { css, open_tab }
+import json
+import test_tabs { BrowserTab, css, open_tab }
+import ../sample
 import ./steps { fill }
 
 with test_tabs
@@ -82,4 +84,81 @@ test "a product that runs out leads to its swap" {
   tab.click("Jarrah 475 is in stock")
   tab.click("Swap 1 quote")
   expect tab.texts(css(".outcome a")) == ["Col Whitlock"]
+}
+
+const name_taken = "Another panel or inverter has this name."
+
+test "a name that another panel or inverter has is refused, and the typing is kept" {
+  set_time_limit(120s)
+  tab = open_tab("/products")
+  (product, power) = each(("Mallee 455", "Power"), ("Wren 3K", "Rated"))
+  tab.click(product)
+  fill(tab, power, "321")
+  for name in [" wattle 435 ", "Kestrel 5K"] {
+    fill(tab, "Make and model", name)
+    tab.click("Save")
+    expect tab.texts(css(".field-error")) == [name_taken]
+    expect tab.value("Make and model") == name and tab.stored(:unsent, "book") is none
+  }
+
+  fill(tab, "Make and model", "Acacia")
+  tab.click("Save")
+  expect tab.texts(css("tr > *")).join(", ").contains("Acacia, 321,")
+}
+
+test "a product is saved under its own name, however that's written" {
+  tab = open_tab("/products")
+  tab.click("Mallee 455")
+  name = each("Mallee 455", "MALLEE 455")
+  fill(tab, "Make and model", name)
+  fill(tab, "Open circuit", "41.5")
+  tab.click("Save")
+  expect tab.texts(css(".panels tbody tr:nth-child(3) > *"))[..3] == [name, "455", "41.50"]
+}
+
+// The Mallee 455 is called Wattle 435 too.
+fn restore_namesakes() -> BrowserTab {
+  backup = json.encode(sample.sample_book()).replace("Mallee 455", "Wattle 435")
+  tab = open_tab("/settings")
+  tab.add_file("book.json", "application/json", backup.bytes)
+  tab.type(css("input[type=file]"), "book.json")
+  tab.click("Replace")
+  tab
+}
+
+test "a backup with two panels of one name restores, and a job can be swapped to either" {
+  set_time_limit(120s)
+  (place, volts) = each((1, "52.60 V, 44.30 V"), (2, "41.10 V, 34.50 V"))
+  tab = restore_namesakes()
+  tab.visit("/swap")
+  expect tab.texts(css(".candidate b"))[..2] == ["Wattle 435", "Wattle 435"]
+  tab.click(css(".candidate:nth-child({place})"))
+  tab.click("Swap job 3")
+  tab.visit("/jobs/3")
+  expect tab.texts(css(".kit dd"))[1] == volts
+}
+
+test "either of such a pair needs a new name before its form saves" {
+  set_time_limit(120s)
+  tab = restore_namesakes()
+  tab.visit("/products")
+  tab.click(css(".panels tbody tr:nth-child({each(4, 5)}) .link"))
+  if each(false, true) { fill(tab, "Length", "1800") }
+  tab.click("Save")
+  expect tab.texts(css(".field-error")) == [name_taken]
+  fill(tab, "Make and model", "Wattle 435 B")
+  tab.click("Save")
+  expect tab.texts(css(".panels .link"))[3..] == ["Wattle 435", "Wattle 435 B"]
+}
+
+test "two tabs can't give two products one new name" {
+  (first, second) = (open_tab("/products"), open_tab("/products"))
+  for (tab, product) in [(first, "Mallee 455"), (second, "Wren 3K")] {
+    tab.click(product)
+    fill(tab, "Make and model", "Acacia")
+  }
+
+  for tab in [first, second] { tab.click("Save") }
+  expect first.count(css(".link", text: "Acacia")) == 1
+  expect second.texts(css(".field-error")) == [name_taken]
 }
