@@ -37,6 +37,8 @@ pub type Book {
   }
   // Installed jobs keep their product figures, their conditions and their strings.
   claim every method except [remove_job] { keeps_installed(old self, self) }
+  // No two products come to share a name. A saved book may have such a pair already.
+  claim every method { adds_no_namesakes(old self, self) }
 
 pub Book is Json
 
@@ -48,6 +50,29 @@ pub spec fn keeps_installed(before: Book, after: Book) -> Bool {
         and identical(now.design, was.design)
     }
   }
+}
+
+pub spec fn adds_no_namesakes(before: Book, after: Book) -> Bool {
+  every one: ProductId {
+    every other: ProductId {
+      if after.are_namesakes(one, other) { before.are_namesakes(one, other) }
+    }
+  }
+}
+
+spec fn Book.are_namesakes(self, one: ProductId, other: ProductId) -> Bool {
+  one != other and @name_of(one) is some(name) and @is_called(other, name)
+}
+
+spec fn Book.name_of(self, id: ProductId) -> Text? {
+  if @panels.get(id) is some(panel) { some(panel.name) } else { @inverters.get(id)?.name }
+}
+
+// A panel or an inverter has this id and this name, ignoring capitals and spaces at its ends.
+spec fn Book.is_called(self, id: ProductId, name: Str) -> Bool {
+  (@panels.get(id) is some(panel) and unicode.name_key(panel.name) == unicode.name_key(name))
+    or (@inverters.get(id) is some(inverter)
+      and unicode.name_key(inverter.name) == unicode.name_key(name))
 }
 
 // Nothing has been added, removed or changed, apart from the jobs' contents.

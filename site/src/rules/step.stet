@@ -1,7 +1,7 @@
 // One change to the book, which can be undone and redone. The claims on Book's methods can't stop
 // code from putting another book in its place, so these are about the whole of a change.
 import time
-import ./book { Book, keeps_installed }
+import ./book { Book, adds_no_namesakes, keeps_installed }
 import ./design { Design }
 import ./job { JobNumber }
 
@@ -36,6 +36,7 @@ pub fn Step.changes_nothing(self) -> Bool { @before == @after }
 // Makes an ordinary change. Its claim is proved for each closure that a screen passes in.
 pub fn amend<R: Owned>(edit book: Book, change: pure fn(edit Book) -> R) -> (Step, R) {
   claim result.0.records(old book, book, :no_job)
+  claim adds_no_namesakes(old book, book)
 
   // Deleting a job needs a yes, even if it's only a quote.
   claim every number, _ in old book.jobs { book.jobs.has(number) }
