@@ -156,8 +156,12 @@ pub fn is_in(other: Book) -> Bool {
 
 pub fn sample_book() -> Book {
   var made = Book(), ids = Map<Text, ProductId>()
-  for panel in panels { ids[panel.name] = made.save_panel(none, panel) }
-  for inverter in inverters { ids[inverter.name] = made.save_inverter(none, inverter) }
+  {
+    for panel in panels { ids[panel.name] = made.save_panel(none, panel) }
+    for inverter in inverters { ids[inverter.name] = made.save_inverter(none, inverter) }
+  } catch _ {
+    panic("the sample's products all have names of their own")
+  }
 
   for i, sketch in sketches {
     // Numbers that begin with 5550 are set aside for fiction.

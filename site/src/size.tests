@@ -11,7 +11,9 @@ test "a swap is tried on the hundred quotes in a book of a thousand jobs" {
   set_time_limit(120s)
   var large = book_with(List.filled(1000, design_of([16, 12], [(1, 0, 13), (2, 1, 8)])))
   for number in 1..=900 { large.install(JobNumber(number), day) }
-  for _ in 0..20 { large.save_panel(none, Panel { ..fixtures.panel, voc: 50 }) }
+  for i in 0..20 {
+    large.save_panel(none, Panel { ..fixtures.panel, name: "Other {i}", voc: 50 })
+  }
 
   tab = open_with(large, "/swap")
   tab.click("Swap 100 workable jobs")

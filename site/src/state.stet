@@ -36,7 +36,7 @@ fn remember(take made: Step) {
 
 // A tab that was asleep may have missed another's save. What's asked of it rests on figures that
 // have since changed, so it refuses, and shows the newer book.
-fn save<R: Owned>(make_step: pure fn(edit Book) -> R) -> R {
+fn save<R: Owned, E>(make_step: pure fn(edit Book) -> R fails E) -> R {
   shown = copy @book
   @slot.change((edit saved) => {
     if saved != shown {
@@ -48,7 +48,7 @@ fn save<R: Owned>(make_step: pure fn(edit Book) -> R) -> R {
 }
 
 // For any change that leaves the installed jobs' figures alone. No other will pass `stet prove`.
-pub fn change<R: Owned>(make_change: pure fn(edit Book) -> R) -> ignorable R {
+pub fn change<R: Owned, E>(make_change: pure fn(edit Book) -> R fails E) -> ignorable R {
   (made, answer) = save((edit saved) => step.amend(edit saved, make_change))
   remember(made)
   answer

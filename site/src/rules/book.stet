@@ -138,15 +138,36 @@ pub fn Book.customer_named(self, name: Str) -> CustomerId? {
 
 pub fn Book.set_usual(edit self, conditions: Conditions) { @usual = conditions }
 
+pub data NameTaken {}
+
+// Fails if any product but `own` has the name.
+fn Book.check_name(self, name: Str, own: ProductId?) {
+  claim fails == (any other: ProductId { own != other and @is_called(other, name) })
+
+  wanted = unicode.name_key(name)
+  if @panels.any((id, panel) => own != id and unicode.name_key(panel.name) == wanted)
+      or @inverters.any((id, inverter) => own != id and unicode.name_key(inverter.name) == wanted) {
+    fail NameTaken {}
+  }
+}
+
 // This and the next two add a record, unless `id` names one that's there.
 pub fn Book.save_panel(edit self, id: ProductId?, panel: Panel) -> ignorable ProductId {
-  place = if id is some(known) and @panels.has(known) { known } else { ProductId(@new_id()) }
+  claim if fails { identical(self, old self) }
+
+  own = if id is some(known) and @panels.has(known) { id } else { none }
+  @check_name(panel.name, own)
+  place = own else ProductId(@new_id())
   @panels[place] = panel
   place
 }
 
 pub fn Book.save_inverter(edit self, id: ProductId?, inverter: Inverter) -> ignorable ProductId {
-  place = if id is some(known) and @inverters.has(known) { known } else { ProductId(@new_id()) }
+  claim if fails { identical(self, old self) }
+
+  own = if id is some(known) and @inverters.has(known) { id } else { none }
+  @check_name(inverter.name, own)
+  place = own else ProductId(@new_id())
   @inverters[place] = inverter
   place
 }

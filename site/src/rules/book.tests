@@ -13,7 +13,7 @@ test "a quote follows a corrected datasheet, and an installed job doesn't" {
 
 test "an installed job can't be redesigned" {
   var book = book_with([thirteen])
-  other = book.save_panel(none, fixtures.panel)
+  other = book.save_panel(none, Panel { ..fixtures.panel, name: "Other" })
   book.install(1, day)
   before = copy book
   book.redesign(1, (edit design) => design.conditions.coldest = 0)
@@ -30,6 +30,22 @@ test "a product can be removed once no quote needs it" {
   book.remove_product(panel_id)
   expect book.panels.is_empty() and book.kit_for(book.jobs[1]) == fixtures.kit
   expect book.add_quote(copy book.jobs[1]) is none
+}
+
+test "a new product can't have another's name, in any capitals or with spaces at its ends" {
+  var book = book_with([])
+  name = each("Plain 400", "plain 5k", "\u{a0}PLAIN 400 ")
+  expect book.save_panel(none, Panel { ..fixtures.panel, name }) fails NameTaken {}
+  expect book.save_inverter(none, Inverter { ..fixtures.inverter, name }) fails NameTaken {}
+  expect book == book_with([])
+  expect book.save_panel(none, Panel { ..fixtures.panel, name: "Plain400" }) succeeds
+}
+
+test "a deleted product's name is free, though an installed job keeps it" {
+  var book = book_with([thirteen])
+  book.install(1, day)
+  book.remove_product(panel_id)
+  expect book.save_panel(none, fixtures.panel) succeeds
 }
 
 test "a customer can be removed once they have no jobs" {

@@ -34,8 +34,8 @@ spec fn Step.records(self, before: Book, after: Book, reach: Reach) -> Bool {
 pub fn Step.changes_nothing(self) -> Bool { @before == @after }
 
 // Makes an ordinary change. Its claim is proved for each closure that a screen passes in.
-pub fn amend<R: Owned>(edit book: Book, change: pure fn(edit Book) -> R) -> (Step, R) {
-  claim result.0.records(old book, book, :no_job)
+pub fn amend<R: Owned, E>(edit book: Book, change: pure fn(edit Book) -> R fails E) -> (Step, R) {
+  claim if succeeds { result.0.records(old book, book, :no_job) } else { identical(book, old book) }
   claim adds_no_namesakes(old book, book)
 
   // Deleting a job needs a yes, even if it's only a quote.

@@ -10,7 +10,7 @@ test "a swap changes the workable quotes, and nothing else" {
     design_of([20], []),
   ])
   book.install(4, day)
-  to = book.save_panel(none, Panel { ..fixtures.panel, voc: 50 })
+  to = book.save_panel(none, Panel { ..fixtures.panel, name: "Other", voc: 50 })
   swap = Swap { from: panel_id, to, leeway: 0 }
 
   for number in 1..=6 {
@@ -28,7 +28,7 @@ test "a swap takes or adds panels up to its leeway, and no further" {
   // With the new panel a string has just 7: it gives 85.14 V cold, and 15.3 V hot.
   quoted = design_of([13], [(1, 0, 7 + each(change, -change))])
   var book = book_with([quoted])
-  to = book.save_panel(none, Panel { ..fixtures.panel, voc: 79.2, vmp: 18 })
+  to = book.save_panel(none, Panel { ..fixtures.panel, name: "Other", voc: 79.2, vmp: 18 })
   expect Swap { from: panel_id, to, leeway }.apply(edit book, 1) == (change <= leeway)
   expect (book.jobs[1].panel, book.jobs[1].design)
     == if change <= leeway { (to, design_of([13], [(1, 0, 7)])) } else { (panel_id, quoted) }
@@ -36,7 +36,7 @@ test "a swap takes or adds panels up to its leeway, and no further" {
 
 test "an inverter with fewer inputs gets the strings in parallel" {
   var book = book_with([design_of([20], [(1, 0, 8), (1, 1, 8)])])
-  single = Inverter { ..fixtures.inverter, inputs: [fixtures.inverter.inputs[0]] }
+  single = Inverter { ..fixtures.inverter, name: "Other", inputs: [fixtures.inverter.inputs[0]] }
   to = book.save_inverter(none, single)
   expect Swap { from: inverter_id, to, leeway: 0 }.apply(edit book, 1)
   expect book.jobs[1].inverter == to

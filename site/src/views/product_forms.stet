@@ -3,11 +3,16 @@ import calls { Edit }
 import editing { Draft }
 import form_state
 import icons { Icon }
+import ../rules/book { NameTaken }
 import ../rules/job { ProductId }
 import ../rules/products { Inverter, Panel, max_inputs }
 import ../state
 import ../wording
 import ./forms { Field, FormButtons, FormDialog, Measure }
+
+fn name_taken() -> calls.CallError {
+  calls.invalid("Another panel or inverter has this name.", field: "name")
+}
 
 pub view PanelForm(id: ProductId?, on.close) {
   live saved = if id is some(known) { state.book.panels.get(known) } else { none }
@@ -15,7 +20,10 @@ pub view PanelForm(id: ProductId?, on.close) {
 
   fn save(change: Edit<Panel?>) {
     (place, panel) = (id, form_state.typed(change) else return)
-    state.change((edit book) => book.save_panel(place, panel))
+    _ = state.change((edit book) => book.save_panel(place, panel)) catch NameTaken { .. } {
+      fail name_taken()
+    }
+
     on.close()
   }
 
@@ -65,7 +73,10 @@ pub view InverterForm(id: ProductId?, on.close) {
 
   fn save(change: Edit<Inverter?>) {
     (place, inverter) = (id, form_state.typed(change) else return)
-    state.change((edit book) => book.save_inverter(place, inverter))
+    _ = state.change((edit book) => book.save_inverter(place, inverter)) catch NameTaken { .. } {
+      fail name_taken()
+    }
+
     on.close()
   }
 
