@@ -1,5 +1,5 @@
 import random
-import test_tabs { css, open_tab, wait }
+import test_tabs { BrowserTab, css, open_tab, wait }
 import ../rules/fixtures { book_with, design_of }
 import ./steps { open_with }
 
@@ -29,6 +29,19 @@ test "a length that's over the limit isn't shown as passing while it's being typ
   expect tab.texts(css(".string .badge")) != ["Passes"]
   tab.press("enter")
   expect tab.texts(css(".string .badge")) == ["Fails"]
+}
+
+// The job's String check, and then each card's verdict.
+fn verdicts(tab: BrowserTab) -> List<Text> {
+  tab.texts(css(".totals > :first-child dd, .string .badge"))
+}
+
+test "nor is its job" {
+  tab = open_tab("/jobs/4")
+  tab.type("Panels in string 1", "15")
+  expect verdicts(tab) == ["Unchecked", "Unchecked"]
+  tab.press("enter")
+  expect verdicts(tab) == ["Fails", "Fails"]
 }
 
 test "a card's verdict and voltage are only ever those of the length in its field" {
