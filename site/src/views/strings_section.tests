@@ -1,6 +1,7 @@
+import json
 import random
 import test_tabs { BrowserTab, css, open_tab, wait }
-import ../rules/fixtures { book_with, design_of }
+import ../rules/fixtures { book_with, day, design_of }
 import ./steps { open_with }
 
 with test_tabs
@@ -65,6 +66,50 @@ test "a card's verdict and voltage are only ever those of the length in its fiel
         ["Unchecked"]
       }
   }
+}
+
+fn expect_the_check_to_sum_up_the_cards(tab: BrowserTab) {
+  shown = verdicts(tab)
+  worst = ["Unchecked", "Fails", "Passes"].first_where(word => shown[1..].has(word))
+  expect shown[0] == (worst else "No strings")
+}
+
+test "the job's check is always the sum of its cards, whatever is typed, removed or undone" {
+  set_time_limit(240s)
+  var dice = random.new(each(1, 2, 3))
+  tab = open_with(book_with([design_of([90], [(1, 0, 13), (1, 1, 12)])]), "/jobs/1")
+  for _ in 0..30 {
+    labels = tab.texts(css(".string h3")).map(title => title.lower_ascii())
+    if labels.is_empty() {
+      tab.click("Add string")
+    } else {
+      string = labels[dice.below(labels.size)]
+      match dice.below(8) {
+        0 => tab.click("Remove {string}")
+        1 if tab.is_enabled("Undo") => tab.click("Undo")
+        2 => tab.press_in("Panels in {string}", ["enter", "tab"][dice.below(2)])
+        else => tab.type("Panels in {string}", ["12", "13", "14", "", "ten"][dice.below(5)])
+      }
+    }
+
+    expect_the_check_to_sum_up_the_cards(tab)
+  }
+}
+
+test "and so it is when another tab changes, removes or locks the string that's being typed" {
+  var book = book_with([design_of([90], [(1, 0, 13), (1, 1, 12)])])
+  tab = open_with(book, "/jobs/1")
+  tab.type("Panels in string 2", each("14", "ten"))
+  expect verdicts(tab) == ["Unchecked", "Passes", "Unchecked"]
+
+  match each("change", "remove", "lock") {
+    "change" => book.redesign(1, (edit design) => design.strings[2].panels = 11)
+    "remove" => book.redesign(1, (edit design) => design.remove_string(2))
+    else => book.install(1, day)
+  }
+
+  tab.store(:unsent, "book", json.encode(book))
+  expect verdicts(tab) == List.filled(1 + book.jobs[1].design.strings.size, Text("Passes"))
 }
 
 test "a short string and a crowded face are explained" {
