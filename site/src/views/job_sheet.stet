@@ -23,12 +23,16 @@ view JobScreen(id: Int) at "/jobs/{id}" in Layout {
 }
 
 view JobSheet(number: JobNumber, job: Job, kit: Kit) {
+  // The labels of the strings whose fields don't hold their saved lengths. One may have been removed.
+  var unchecked = Set<Int>()
+  live is_unchecked = job.design.strings.any((label, _) => @unchecked.has(label))
+
   <JobHeader number={number} job={job} kit={kit}/>
-  <Totals design={job.design} kit={kit}/>
+  <Totals design={job.design} kit={kit} is_unchecked={@is_unchecked}/>
   <div class="job-columns">
     <div class="stack job-main">
       <RoofSection number={number} job={job} kit={kit}/>
-      <StringsSection number={number} job={job} kit={kit}/>
+      <StringsSection number={number} job={job} kit={kit} unchecked={edit @unchecked}/>
     </div>
     <div class="stack job-side">
       <KitCard number={number} job={job} kit={kit}/>
@@ -47,11 +51,18 @@ fn set_conditions(number: JobNumber, conditions: Conditions) {
   state.redesign(number, (edit design) => design.conditions = conditions)
 }
 
-view Totals(design: Design, kit: Kit) {
+view Totals(design: Design, kit: Kit, is_unchecked: Bool) {
   live standing = wording.standing(design, kit)
 
   <dl class="stats totals">
-    <div><dt>"String check"</dt><dd class={@standing.tone}>{@standing.label}</dd></div>
+    <div>
+      <dt>"String check"</dt>
+      if is_unchecked {
+        <dd class="muted">"Unchecked"</dd>
+      } else {
+        <dd class={@standing.tone}>{@standing.label}</dd>
+      }
+    </div>
     <div>
       <dt>"Array of {wording.panels(design.panel_count())}"</dt>
       <dd>"{wording.array_kilowatts(design, kit)} kW"</dd>

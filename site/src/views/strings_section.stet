@@ -9,7 +9,7 @@ import ./string_card { StringCard }
 import ./string_controls { StringControls }
 import ./suggest_form { SuggestForm }
 
-pub view StringsSection(number: JobNumber, job: Job, kit: Kit) {
+pub view StringsSection(number: JobNumber, job: Job, kit: Kit, edit unchecked: Set<Int>) {
   var is_suggesting = false
 
   <section class="stack">
@@ -32,7 +32,14 @@ pub view StringsSection(number: JobNumber, job: Job, kit: Kit) {
       </p>
     }
     for label, string in job.design.strings key label {
-      <JobString number={number} job={job} kit={kit} label={label} string={string}/>
+      <JobString
+        number={number}
+        job={job}
+        kit={kit}
+        label={label}
+        string={string}
+        unchecked={edit @unchecked}
+      />
     }
     if @is_suggesting {
       <SuggestForm
@@ -48,8 +55,16 @@ pub view StringsSection(number: JobNumber, job: Job, kit: Kit) {
   </section>
 }
 
-view JobString(number: JobNumber, job: Job, kit: Kit, label: Int, string: PanelString) {
+view JobString(
+  number: JobNumber,
+  job: Job,
+  kit: Kit,
+  label: Int,
+  string: PanelString,
+  edit unchecked: Set<Int>,
+) {
   var typed: Length? = string.panels
+  live is_typing = @typed != string.panels and not job.is_installed()
 
   task follow_saved_length {
     restart on string.panels
@@ -57,12 +72,19 @@ view JobString(number: JobNumber, job: Job, kit: Kit, label: Int, string: PanelS
     @typed = string.panels
   }
 
+  // The card and the job's String check both go by `unchecked`, so they can't disagree.
+  task mark_unchecked {
+    restart on @is_typing
+
+    if @is_typing { @unchecked.add(label) } else { @unchecked.swap_remove(label) }
+  }
+
   <StringCard
     label={label}
     string={string}
     design={job.design}
     kit={kit}
-    is_typing={@typed != string.panels and not job.is_installed()}
+    is_typing={@unchecked.has(label)}
   >
     <span class="wiring" class.print-only={not job.is_installed()}>
       {wording.describe_string(job.design, string)}
