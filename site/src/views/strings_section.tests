@@ -23,6 +23,17 @@ test "a length that makes no sense changes nothing" {
   expect tab.value("Panels in string 1") == "14" and tab.is_disabled("Undo")
 }
 
+test "and when its field is left, a message gives the range" {
+  tab = open_tab("/jobs/4")
+  tab.type("Panels in string 1", each("0", "150", "abc"))
+  tab.press("tab")
+  expect tab.value("Panels in string 1") == "14" and verdicts(tab) == ["Passes", "Passes"]
+  expect tab.has_text(
+    css("body"),
+    "Enter a whole number from 1 to 99. String 1 is back to 14 panels.",
+  )
+}
+
 test "a length that's over the limit isn't shown as passing while it's being typed" {
   // Fifteen panels give 638.28 V.
   tab = open_tab("/jobs/4")
