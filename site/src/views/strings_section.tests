@@ -34,6 +34,43 @@ test "and when its field is left, a message gives the range" {
   )
 }
 
+test "however its field is left, a length is either saved, or put back with one message" {
+  set_time_limit(240s)
+  tab = open_tab("/jobs/3")
+  way_out = each("tab", "enter, then tab", "another field", "the page")
+  var saved = 7
+  for text in [
+    "",
+    "1",
+    " ",
+    "99",
+    "100",
+    "-3",
+    " 8 ",
+    "7.5",
+    "1e1",
+    "8",
+    "9 panels",
+    "9".repeat(30),
+  ] {
+    tab.type("Panels in string 2", text)
+    if way_out == "enter, then tab" { tab.press("enter") }
+    match way_out {
+      "another field" => tab.click("Panels in string 1")
+      "the page" => tab.click(css("h1"))
+      else => tab.press("tab")
+    }
+
+    length = text.trim().to_int() else 0
+    is_valid = 1 <= length <= 99
+    if is_valid { saved = length }
+    expect tab.value("Panels in string 2") == "{saved}"
+    expect tab.texts(css(".totals dt"))[1] == "Array of {8 + saved} panels"
+    expect tab.count(css(".toast"), showing: "from 1 to 99") == if is_valid { 0 } else { 1 }
+    wait(1m)
+  }
+}
+
 test "a length that's over the limit isn't shown as passing while it's being typed" {
   // Fifteen panels give 638.28 V.
   tab = open_tab("/jobs/4")
