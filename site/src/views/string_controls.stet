@@ -1,5 +1,6 @@
 // The controls for one string's length, face and input.
 import icons { Icon }
+import widgets/toasts
 import ../rules/design { Design, Length, PanelString, max_length }
 import ../rules/products { Kit }
 import ../wording
@@ -17,6 +18,14 @@ pub view StringControls(
     if Length.of(count) is some(panels) { on.change(PanelString { ..string, panels }) }
   }
 
+  fn put_back_length() {
+    @typed = string.panels
+    toasts.show(
+      "Enter a whole number from 1 to {max_length}. String {label} is back to {wording.panels(string.panels)}.",
+      kind: :warning,
+    )
+  }
+
   <div class="stepper">
     <button
       class="icon"
@@ -31,7 +40,7 @@ pub view StringControls(
       aria-label="Panels in string {label}"
       value={edit @typed}
       on.change={if @typed is some(count) { set_length(count) }}
-      on.blur={@typed = @typed else string.panels}
+      on.blur={if @typed is none { put_back_length() }}
     />
     <button
       class="icon"

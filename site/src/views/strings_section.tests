@@ -64,7 +64,7 @@ test "however its field is left, a length is either saved, or put back with one 
     length = text.trim().to_int() else 0
     is_valid = 1 <= length <= 99
     if is_valid { saved = length }
-    expect tab.value("Panels in string 2") == "{saved}"
+    expect tab.value("Panels in string 2") == if is_valid { text } else { "{saved}" }
     expect tab.texts(css(".totals dt"))[1] == "Array of {8 + saved} panels"
     expect tab.count(css(".toast"), showing: "from 1 to 99") == if is_valid { 0 } else { 1 }
     wait(1m)
