@@ -1,4 +1,5 @@
 .totals { margin-top: 1.5rem }
+.totals .muted { font-weight: 400 }
 .job-columns { display: grid; grid-template-columns: minmax(0, 1fr); gap: 2rem; align-items: start; margin-top: 1.75rem }
 .job-main { gap: 1.75rem }
 

@@ -93,6 +93,13 @@ test "nor is its job" {
   expect verdicts(tab) == ["Fails", "Fails"]
 }
 
+test "an unchecked job's totals fit a phone" {
+  tab = open_tab("/jobs/4")
+  tab.resize(360, 740)
+  tab.type("Panels in string 1", "15")
+  expect verdicts(tab)[0] == "Unchecked" and not tab.overflows_horizontally(css(".totals > div"))
+}
+
 test "a card's verdict and voltage are only ever those of the length in its field" {
   set_time_limit(120s)
   var dice = random.new(each(1, 2, 3))
