@@ -1,5 +1,6 @@
 // The page at the largest sizes that one installer would reach.
 import test_tabs { css }
+import ./rules/design { FaceId }
 import ./rules/fixtures { book_with, day, design_of }
 import ./rules/job { JobNumber }
 import ./rules/products { Input, Inverter, Panel }
@@ -35,4 +36,24 @@ test "a 100 kW roof with six inputs gets its strings" {
   tab.type("Panels wanted", "250")
   tab.click("Use these strings")
   expect tab.texts(css(".totals dd"))[..2] == ["Passes", "100.00 kW"]
+}
+
+test "a 100 kW job is swapped without adding to its south face" {
+  set_time_limit(120s)
+  var design = design_of([90, 90, 80, 70], List.filled_by(12, i => (i / 3 + 1, i / 3, 21)))
+  design.faces[FaceId(1)].direction = :south
+  var large = book_with([design])
+  large.save_inverter(fixtures.inverter_id, Inverter {
+    ..fixtures.inverter,
+    max_volts: 1000,
+    inputs: List.filled(6, Input { max_amps: 40, sockets: 3 }),
+  })
+
+  // A string has at most 18 of these, so four inputs take 216, and the other two make up the rest.
+  large.save_panel(none, Panel { ..fixtures.panel, name: "Other", voc: 50 })
+  tab = open_with(large, "/swap")
+  tab.click("Swap job 1")
+  tab.visit("/jobs/1")
+  expect tab.texts(css(".totals dd"))[..2] == ["Passes", "100.80 kW"]
+  expect tab.texts(css("figcaption small"))[0] == "54 of 90 places"
 }
