@@ -82,11 +82,13 @@ screen draws, or that a call can't panic.
   job keeps its temperatures, limits, faces, details and other product, that its panel count stays
   within the leeway, and that the other jobs, the products and the customers don't change. That new
   strings pass rests on the check of each suggestion.
+- **A swap never adds a panel to a southerly face.** That's checked of each wiring that the search
+  proposes, and it's proved that no other is offered or saved, for one job or several.
 - **A job that's called workable is swapped, with the strings that were offered.** Proved, for one job
   or several, if the book hasn't changed in between, and an unworkable one is left as it was. It's also
   proved that a job is called fine exactly when its strings pass as they are, that it isn't called
-  unworkable if the search has a suggestion within the leeway, and that if the voltages or the current
-  are blamed, no wiring could pass.
+  unworkable if the swap's search has a suggestion within the leeway, and that if the voltages or the
+  current are blamed, no wiring could pass. That the search misses no wiring is only tested.
 - **Installed jobs keep the product figures used at the time.** It's proved that installing copies
   the quote's figures, and that the job is given that copy from then on. It's proved of each change
   that a screen makes, and of undoing or redoing it, that every installed job keeps its figures,
@@ -95,6 +97,9 @@ screen draws, or that a call can't panic.
 - **A job is removed only after a yes, or by Undo or Redo.** The compiler sees to it that deleting a
   job and replacing the book each have a yes, and that only state.stet saves. It's proved that no other
   change removes a job. Products, customers, faces and strings are removed without asking.
+- **No change gives two products one name.** Proved of each change that a screen makes, apart from
+  replacing the book, Undo and Redo, which can bring back a pair that a book had. It's also proved that
+  a refused product leaves the book as it was. That a product with a free name is saved is only tested.
 
 These are only tested:
 
@@ -102,14 +107,15 @@ These are only tested:
   panel count really is. It's proved that the search is offered all that each input could take. How it
   combines those is compared with trying every wiring, on generated roofs: up to three faces with
   three inputs of up to two sockets or two of up to eight, and up to five small faces with six inputs.
-  Larger ones have examples.
+  On the same roofs, a swap's verdict and nearest count are compared, at every leeway, with the wirings
+  that add nothing to a southerly face. Larger roofs have examples.
 - That state.stet saves what the proved code returns, and keeps Undo's steps in order, including in
   two tabs at once. So is that a tab which has missed another's save refuses its next change.
 - All that the screens show and do, including which jobs are selected, the wording, the drawings and
   backups.
 - The printed sheet's words and figures, and that they fit the width of A4, under Chromium's print
-  styles. Page breaks, colours and the Print button itself have no test. They've been tried in a PDF
-  from Chromium, which is light even on a dark device, though a test's `set_printing` stays dark.
+  styles. Page breaks and colours were once tried by hand in a PDF from Chromium, which is light even
+  on a dark device, though a test's `set_printing` stays dark.
 
 A saved book or a backup is checked as it's read, for figures out of range and missing customers or
 products. A string whose face is missing is let in, and fails. Nothing can tell whether someone has
