@@ -23,7 +23,8 @@ view JobScreen(id: Int) at "/jobs/{id}" in Layout {
 }
 
 view JobSheet(number: JobNumber, job: Job, kit: Kit) {
-  // The labels of the strings whose fields don't hold their saved lengths. One may have been removed.
+  // The labels of the strings whose fields don't hold their saved lengths. A string that's removed
+  // may leave its label here, so only those that the job still has count.
   var unchecked = Set<Int>()
   live is_unchecked = job.design.strings.any((label, _) => @unchecked.has(label))
 
