@@ -4,11 +4,14 @@ An Australian solar installer's book of panels, inverters, customers and jobs. I
 of panels for its coldest morning and its hottest afternoon, and when a product runs out, it shows
 which quotes survive each possible replacement. It runs in the browser, with no server.
 
-- **Products** has the datasheet figures, and a switch for what's in stock.
+- **Products** has the datasheet figures, a switch for what's in stock, and how many of each are needed
+  by the jobs that are sold and not installed, as they're wired now.
 - **Jobs** has each site's temperatures, limits, roof faces and strings. Wire the strings by hand, or
-  have them suggested. The roof is drawn to scale, the working is shown, and the sheet prints.
+  have them suggested. The roof is drawn to scale, the working is shown, and the sheet prints. A quote
+  can be marked as sold, and its sheet then says how far the array is over or under that size.
 - **Swap** tries a replacement on the jobs that you select, and sorts them into fine, needing
-  different strings, and unworkable. Nothing changes until you swap a job.
+  different strings, and unworkable. It totals how many of the replacement the workable jobs would
+  take. Nothing changes until you swap a job.
 - **Settings** has backups, and empties the sample book, whose products and people are invented.
 
 The book is kept only in this browser, so download a backup now and then. Undo goes back up to 100
@@ -26,11 +29,27 @@ Stet, whose pages are experimental, and it has been tried only in Chromium.
 
 ## What the owner has decided
 
+- **A sale records what the customer agreed to.** Any quote with strings can be sold, passing or not.
+  The sale keeps the panel count, and the names and watts of the panel and inverter, and its size is the
+  count times the panel's watts. Until the job is installed it can be cancelled, or replaced by marking
+  the job as sold again. Nothing else changes it, and the job and its products stay editable. Installing
+  keeps a sale but doesn't need one. A copy isn't sold, and nor is any job in an older book or backup.
+- **A swap holds a sold job to three limits, and ignores the leeway for it.** The array is within the
+  margin of the sold size, which is a whole percentage from 0 to 10, and at first 5. It's at most four
+  thirds of the inverter's rating, or the ratio that it was sold at if that's higher. And no southerly
+  face gains a panel. Watts are compared exactly, and a size that's exactly at a limit is allowed.
+- **A sold job is fine if its present strings pass and keep those limits.** Otherwise it gets the
+  passing wiring that keeps them and is nearest the sold size, or the smaller of two that are as near.
+  If there's none it's unworkable, and its card gives the nearest size that passes and keeps every limit
+  but the margin, or says why no size does.
+- **Replacements are listed best first for the selected jobs:** in stock, then fewest unworkable, then
+  fewest to restring, then by name. The screen opens on the best, unless its address names one, and
+  stays on that one through swaps and changes to the selection, leeway or margin.
 - **A swap never adds a panel to a face that looks south, south-east or south-west.** Such a face may
-  keep or lose panels. A job is unworkable only if no passing wiring keeps that rule and the leeway,
-  and the nearest count on its card keeps the rule too. If an unworkable job's card blames the roof or
-  the count, it names any such faces, and says that a swap adds no panels there. Wiring by hand and
-  "Suggest strings" may use any face.
+  keep or lose panels. An unsold job is unworkable only if no passing wiring keeps that rule and the
+  leeway, and the nearest count on its card keeps the rule too. If an unworkable job's card blames the
+  roof, the count or the margin, it names any such faces, and says that a swap adds no panels there.
+  Wiring by hand and "Suggest strings" may use any face.
 - **A job keeps the figures that are in the book when it's marked as installed,** whatever day is
   entered. So an edit or a swap between the real day and the marking goes into its record. The form
   names the panel, with its watts and Voc, and the inverter. While the day is before today, it warns
@@ -44,7 +63,8 @@ Stet, whose pages are experimental, and it has been tried only in Chromium.
   at its ends. A book or backup that already has such a pair opens and works, and the two look alike in
   every list. Either one's form needs a new name before it saves.
 - **The top of the MPPT range isn't checked, and an oversized array is only pointed out.** So a job can
-  be "Fine" above that range, or with an array that's over four thirds of its inverter's rating.
+  be "Fine" above that range, and an unsold one with an array that's over four thirds of its inverter's
+  rating. Only a swap of a sold job limits the array.
 - **The search is fast enough, since no job is over 100 kW.** The page freezes while it looks for
   strings. On four faces and six inputs that took 1 second for 227 panels, 3 for 303 and 9 for 757, and
   the swap screen does it for each replacement.
@@ -128,11 +148,16 @@ edited an installed job's figures in the file.
 - A string has at most 99 panels, even if its voltage would allow more.
 - A face belongs to a job, and is one rectangle. Its panels are all in portrait or all in landscape,
   20 mm apart, so a larger replacement may not fit.
-- A swap keeps a job's panel count, unless you let it gain or lose up to five. It may move panels to
-  another of the job's faces that isn't southerly, or a string to another input. It moves as few panels
-  as it can, and then prefers northerly faces, fewer strings, inputs that stay with their faces, and
-  even lengths, in that order. Of two counts that are as near, it takes the lower. A quote with no
-  strings is left out.
+- A swap keeps an unsold job's panel count, unless you let it gain or lose up to five. Of two counts
+  that are as near, it takes the lower. Any swap may move panels to another of the job's faces that
+  isn't southerly, or a string to another input. It moves as few panels as it can, and then prefers
+  northerly faces, fewer strings, inputs that stay with their faces, and even lengths, in that order.
+- A quote with no strings is left out of swaps, even if it was sold before they were removed. Such a
+  job keeps its sale, and needs its inverter and no panels.
+- Selling, selling again and cancelling don't ask first, since Undo takes each back. A job that was
+  installed without a sale can't be sold afterwards.
+- The margin is kept in the swap screen's address, as the leeway is. So it survives a reload and Back,
+  and is 5% again when the screen is opened afresh.
 - A length that's typed is saved at Enter, or when its field is left. Until then its string is
   "Unchecked", and so is the job's "String check". If the field is left with anything but a whole
   number from 1 to 99, the saved length comes back, with a message that gives that range.
