@@ -7,6 +7,7 @@ import ./design { Design }
 import ./electrics { Conditions }
 import ./job { Customer, CustomerId, Details, Installation, Job, JobNumber, ProductId }
 import ./products { Inverter, Kit, Panel }
+import ./sale { Sale }
 
 const first_conditions = Conditions {
   coldest: -5,
@@ -35,8 +36,10 @@ pub type Book {
   claim every _, job in @jobs {
     job.is_installed() or (@panels.has(job.panel) and @inverters.has(job.inverter))
   }
-  // Installed jobs keep their product figures, their conditions and their strings.
+  // Installed jobs keep their product figures, their conditions, their strings and their sales.
   claim every method except [remove_job] { keeps_installed(old self, self) }
+  // A sale is made, replaced or cancelled only on purpose.
+  claim every method except [sell, cancel_sale, remove_job] { keeps_sales(old self, self) }
   // No two products come to share a name. A saved book may have such a pair already.
   claim every method { adds_no_namesakes(old self, self) }
 
@@ -48,8 +51,18 @@ pub spec fn keeps_installed(before: Book, after: Book) -> Bool {
       after.jobs.get(number) is some(now)
         and identical(now.installation, was.installation)
         and identical(now.design, was.design)
+        and identical(now.sale, was.sale)
     }
   }
+}
+
+// Every job has the sale that it had, and a new job has none.
+pub spec fn keeps_sales(before: Book, after: Book) -> Bool {
+  every number: JobNumber { identical(after.sale_of(number), before.sale_of(number)) }
+}
+
+pub spec fn Book.sale_of(self, number: JobNumber) -> Sale? {
+  if @jobs.get(number) is some(job) { job.sale } else { none }
 }
 
 pub spec fn adds_no_namesakes(before: Book, after: Book) -> Bool {
@@ -201,9 +214,9 @@ pub fn Book.remove_customer(edit self, id: CustomerId) {
   @customers.swap_remove(id)
 }
 
-// Adds the job as a quote, unless its customer or one of its products isn't in the book.
+// Adds the job as an unsold quote, unless its customer or one of its products isn't in the book.
 pub fn Book.add_quote(edit self, job: Job) -> JobNumber? {
-  quote = Job { ..job, installation: none }
+  quote = Job { ..job, installation: none, sale: none }
   if not @customers.has(quote.details.customer) or @kit_for(quote) is none { return none }
 
   number = @next_job
@@ -234,6 +247,39 @@ pub fn Book.redesign(edit self, number: JobNumber, change: fn(edit Design)) {
   var job = copy (@jobs.get(number) else return)
   change(edit job.design)
   @requote(number, job.panel, job.inverter, job.design)
+}
+
+// Records the quote as it is now, in place of any earlier sale. This does nothing to a job that's
+// installed or has no strings.
+pub fn Book.sell(edit self, number: JobNumber) {
+  claim if (old @jobs).get(number) is some(was)
+      and was.installation is none
+      and was.design.strings.size > 0 {
+    @jobs.get(number) is some(now)
+      and now.sale is some(sold)
+      and (old self).kit_for(was) is some(kit)
+      and sold.describes(was.design, kit)
+      and identical(now, Job { ..was, sale: now.sale })
+  } else {
+    identical(self, old self)
+  }
+
+  job = @jobs.get(number) else return
+  if job.is_installed() { return }
+  kit = @kit_for(job) else panic("a quote's products are always in the book")
+  sold = Sale.of(job.design, kit) else return
+  @jobs[number].sale = sold
+}
+
+pub fn Book.cancel_sale(edit self, number: JobNumber) {
+  claim if (old @jobs).get(number) is some(was) and was.installation is none {
+    identical(@jobs.get(number), some(Job { ..was, sale: none }))
+  } else {
+    identical(self, old self)
+  }
+
+  job = @jobs.get(number) else return
+  if not job.is_installed() { @jobs[number].sale = none }
 }
 
 pub fn Book.install(edit self, number: JobNumber, day: time.Date) {

@@ -1,4 +1,5 @@
 import ./fixtures { book_with, customer_id, day, design_of, panel_id }
+import ./sale { SoldProduct }
 
 const thirteen = design_of([20], [(1, 0, 13)])
 
@@ -67,4 +68,75 @@ test "a saved book reads back, unless it breaks a rule" {
   expect json.try_decode<Book>(saved.replace(`"panel":1`, `"panel":9`)) is none
   expect json.try_decode<Book>(saved.replace(`"next_job":3`, `"next_job":1`)) is none
   expect json.try_decode<Book>(`{}`) is none
+}
+
+const thirteen_sold = Sale {
+  panels: 13,
+  panel: SoldProduct { name: "Plain 400", watts: 400 },
+  inverter: SoldProduct { name: "Plain 5K", watts: 5000 },
+}
+
+test "a sale outlasts changes to its job and its products, until it's replaced or cancelled" {
+  var book = book_with([thirteen])
+  book.sell(1)
+  book.save_panel(panel_id, Panel { ..fixtures.panel, name: "Renamed", watts: 410 })
+  other = book.save_panel(none, Panel { ..fixtures.panel, name: "Other", watts: 450 })
+  book.requote(1, other, fixtures.inverter_id, design_of([20], [(1, 0, 7), (1, 1, 5)]))
+  book.remove_product(panel_id)
+  expect book.panels.size == 1 and book.jobs[1].sale == thirteen_sold
+
+  book.sell(1)
+  expect book.jobs[1].sale
+    == Sale { ..thirteen_sold, panels: 12, panel: SoldProduct { name: "Other", watts: 450 } }
+  book.cancel_sale(1)
+  expect book.jobs[1].sale is none
+}
+
+test "a quote that fails can be sold, but not one with no strings" {
+  var book = book_with([design_of([20], [(1, 0, 14)]), design_of([20], []), thirteen])
+  for number in 1..=4 { book.sell(JobNumber(number)) }
+  book.redesign(3, (edit design) => design.remove_string(1))
+  book.sell(3)
+  expect book.jobs.values().map(job => job.sale?.watts()) == [some(5600), none, some(5200)]
+}
+
+test "installing keeps a sale or the lack of one for good, and a copy isn't sold" {
+  var book = book_with([thirteen, thirteen])
+  book.sell(1)
+  book.redesign(1, (edit design) => design.strings[1].panels = 12)
+  for number in 1..=2 {
+    book.install(JobNumber(number), day)
+    book.cancel_sale(JobNumber(number))
+    book.sell(JobNumber(number))
+  }
+
+  expect book.add_quote(copy book.jobs[1]) == 3
+  expect book.jobs.values().map(job => job.sale) == [some(thirteen_sold), none, none]
+}
+
+test "a saved sale reads back, unless it has no panels" {
+  var book = book_with([thirteen])
+  book.sell(1)
+  saved = json.encode(book)
+  expect json.try_decode<Book>(saved) == book
+  expect json.try_decode<Book>(saved.replace(`"sale":{"panels":13`, `"sale":{"panels":0`)) is none
+}
+
+test "a book that was saved before there were sales opens with nothing sold" {
+  saved = [
+    `{"panels":[[1,{"name":"Plain 400","watts":400,"voc":40.00,"vmp":33.00,"isc":10.00,`,
+    `"voc_coefficient":-0.250,"vmp_coefficient":-0.300,"max_volts":1000,"length":1700,`,
+    `"width":1000,"is_in_stock":true}]],"inverters":[[2,{"name":"Plain 5K","watts":5000,`,
+    `"min_volts":100,"max_volts":600,"inputs":[{"max_amps":25.00,"sockets":2},`,
+    `{"max_amps":20.00,"sockets":1}],"is_in_stock":true}]],`,
+    `"customers":[[3,{"name":"Ada","phone":"","email":""}]],`,
+    `"jobs":[[1,{"details":{"customer":3,"address":"1 High St","notes":""},"panel":1,"inverter":2,`,
+    `"design":{"conditions":{"coldest":-5.0,"hottest":75.0,"max_volts":1000,"current_factor":1.25},`,
+    `"faces":[[1,{"name":"Face 1","direction":"north","width":20.50,"slope":1.80}]],`,
+    `"strings":[[1,{"face":1,"input":0,"panels":13}]]}}]],`,
+    `"usual":{"coldest":-5.0,"hottest":75.0,"max_volts":600,"current_factor":1.25},`,
+    `"next_id":4,"next_job":2}`,
+  ].join("")
+  opened = json.decode<Book>(saved)
+  expect opened == book_with([thirteen]) and opened.jobs[1].sale is none
 }

@@ -2,6 +2,7 @@
 import time
 import ./design { Design }
 import ./products { Kit, Name }
+import ./sale { Sale }
 
 // Panels and inverters share one series of ids.
 pub type ProductId = distinct Int
@@ -22,6 +23,7 @@ pub data Job {
   inverter: ProductId,
   design: Design,
   installation: Installation? = none,
+  sale: Sale? = none,
 }
 
 pub fn Job.is_installed(self) -> Bool { @installation is not none }

@@ -1,17 +1,25 @@
 // One change to the book, which can be undone and redone. The claims on Book's methods can't stop
 // code from putting another book in its place, so these are about the whole of a change.
 import time
-import ./book { Book, adds_no_namesakes, keeps_installed }
+import ./book { Book, adds_no_namesakes, keeps_installed, keeps_sales }
 import ./design { Design }
 import ./job { JobNumber }
 
-// Which installed jobs a change may add, alter or remove.
-type Reach = no_job | one_job(JobNumber) | whole_book
+// Which installed jobs and which sales a change may add, alter or remove.
+type Reach = no_job | one_sale(JobNumber) | one_job(JobNumber) | whole_book
 
 // The two books have the same installed jobs, with the same product figures, conditions, faces and
-// strings, apart from any that are within reach.
+// strings, and the same sales, apart from any that are within reach.
 spec fn Reach.allows(self, one: Book, other: Book) -> Bool {
-  @carries_over(one, other) and @carries_over(other, one)
+  @carries_over(one, other) and @carries_over(other, one) and @leaves_sales(one, other)
+}
+
+spec fn Reach.leaves_sales(self, one: Book, other: Book) -> Bool {
+  every number: JobNumber {
+    if self != :whole_book and self != :one_job(number) and self != :one_sale(number) {
+      one.sale_of(number) == other.sale_of(number)
+    }
+  }
 }
 
 spec fn Reach.carries_over(self, from: Book, to: Book) -> Bool {
@@ -20,6 +28,7 @@ spec fn Reach.carries_over(self, from: Book, to: Book) -> Bool {
       to.jobs.get(number) is some(now)
         and now.installation == was.installation
         and now.design == was.design
+        and now.sale == was.sale
     }
   }
 }
@@ -46,9 +55,28 @@ pub fn amend<R: Owned, E>(edit book: Book, change: pure fn(edit Book) -> R fails
   (Step { reach: :no_job, before, after: book }, answer)
 }
 
+pub fn sell(edit book: Book, number: JobNumber) -> Step {
+  claim result.records(old book, book, :one_sale(number))
+  claim book.differs_only_in(number, old book)
+
+  before = copy book
+  book.sell(number)
+  Step { reach: :one_sale(number), before, after: book }
+}
+
+pub fn cancel_sale(edit book: Book, number: JobNumber) -> Step {
+  claim result.records(old book, book, :one_sale(number))
+  claim book.differs_only_in(number, old book)
+
+  before = copy book
+  book.cancel_sale(number)
+  Step { reach: :one_sale(number), before, after: book }
+}
+
 pub fn install(edit book: Book, number: JobNumber, day: time.Date) -> Step {
   claim result.records(old book, book, :one_job(number))
   claim keeps_installed(old book, book) and book.differs_only_in(number, old book)
+  claim keeps_sales(old book, book)
 
   before = copy book
   book.install(number, day)
