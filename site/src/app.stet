@@ -15,6 +15,8 @@ import ./views/swap_screen
 // Only these save, so no screen can go around the claims in rules/step.stet.
 claim never uses Storage.set except [
   state.change,
+  state.sell,
+  state.cancel_sale,
   state.install,
   state.delete_job,
   state.replace_book,

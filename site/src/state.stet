@@ -47,7 +47,7 @@ fn save<R: Owned, E>(make_step: pure fn(edit Book) -> R fails E) -> R {
   })
 }
 
-// For any change that leaves the installed jobs' figures alone. No other will pass `stet prove`.
+// For any change that leaves sales and installed jobs alone. No other will pass `stet prove`.
 pub fn change<R: Owned, E>(make_change: pure fn(edit Book) -> R fails E) -> ignorable R {
   (made, answer) = save((edit saved) => step.amend(edit saved, make_change))
   remember(made)
@@ -64,6 +64,12 @@ fn refuse_if_installed(number: JobNumber) {
 pub fn redesign(number: JobNumber, make_change: pure fn(edit Design)) {
   refuse_if_installed(number)
   change((edit saved) => saved.redesign(number, make_change))
+}
+
+pub fn sell(number: JobNumber) { remember(save((edit saved) => step.sell(edit saved, number))) }
+
+pub fn cancel_sale(number: JobNumber) {
+  remember(save((edit saved) => step.cancel_sale(edit saved, number)))
 }
 
 pub fn install(number: JobNumber, day: time.Date) {

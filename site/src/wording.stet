@@ -2,12 +2,28 @@
 import ./rules/design { Design, FaceId, Fault, PanelString, max_length }
 import ./rules/electrics { ExactAmps, ExactVolts, Tenths }
 import ./rules/products { Hundredths, Kit }
+import ./rules/sale { Sale }
 import ./rules/verdict { Obstacle }
 
 pub fn kilowatts(watts: Int) -> Hundredths { Hundredths.units((watts + 5) / 10) }
 
 pub fn array_kilowatts(design: Design, kit: Kit) -> Hundredths {
   kilowatts(design.panel_count() * kit.panel.watts)
+}
+
+pub fn describe_sale(sale: Sale) -> Text {
+  panel = "{sale.panels} × {sale.panel.name} ({sale.panel.watts} W)"
+  inverter = "{sale.inverter.name} ({sale.inverter.watts} W)"
+  "Sold as {panel} with the {inverter}, {kilowatts(sale.watts())} kW."
+}
+
+pub fn compare_with_sale(design: Design, kit: Kit, sale: Sale) -> Text {
+  excess = design.panel_count() * kit.panel.watts - sale.watts()
+  if excess == 0 { return "The array is the size that was sold." }
+
+  gap = kilowatts(excess.abs())
+  amount = if gap == 0 { "less than 0.01" } else { "{gap}" }
+  "The array is now {amount} kW {if excess > 0 { "over" } else { "under" }}."
 }
 
 pub table Standing | label: Str   | tone: Literal {

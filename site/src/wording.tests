@@ -81,3 +81,17 @@ test "6.66 kW on a 5 kW inverter is within the usual 133%, and reads so" {
 }
 
 expect face_wiring(plain, 1) == "7 (A) + 6 (B)" and face_wiring(plain, 2) == "none"
+
+test "an array's difference from its sale is rounded, but never to nothing" {
+  sold = Sale.of(design_of([9], [(1, 0, 1)]), fixtures.kit) else panic("it has a string")
+  (watts, words) = each(
+    (400, "The array is the size that was sold."),
+    (404, "The array is now less than 0.01 kW over."),
+    (399, "The array is now less than 0.01 kW under."),
+    (395, "The array is now 0.01 kW under."),
+    (1400, "The array is now 1.00 kW over."),
+  )
+  var kit = copy fixtures.kit
+  kit.panel.watts = watts
+  expect compare_with_sale(design_of([9], [(1, 0, 1)]), kit, sold) == words
+}

@@ -55,6 +55,7 @@ const presses: List<Errand> = [
   errand("/jobs/3", [:click("Remove string 1")]),
   errand("/jobs/3", [:enter("Panel", "Wattle 435")]),
   errand("/jobs/3", [:click("Edit West roof"), :click("Remove, with its strings")]),
+  errand("/jobs/3", [:click("Mark sold")]),
   errand("/jobs/3", [:click("More"), :click("Copy to a new quote")]),
   errand("/jobs/3", [:click("More"), :click("Delete job"), :click("Delete")]),
   errand("/products", [:click("Wattle 435 is in stock")]),

@@ -9,6 +9,7 @@ import ../rules/job { Job, JobNumber }
 import ../rules/products { Kit }
 import ../state
 import ./job_forms { DetailsForm, InstallForm }
+import ./sale_note { SaleNote }
 
 pub view JobHeader(number: JobNumber, job: Job, kit: Kit) {
   var is_editing = false
@@ -23,6 +24,11 @@ pub view JobHeader(number: JobNumber, job: Job, kit: Kit) {
     </hgroup>
     <div class="row screen-only">
       if not job.is_installed() {
+        if job.sale is none {
+          <button disabled={job.design.strings.is_empty()} on.click={state.sell(number)}>
+            <Icon name={icons.handshake}/>"Mark sold"
+          </button>
+        }
         <button class="primary" on.click={@is_installing = true}>
           <Icon name={icons.check}/>"Mark installed"
         </button>
@@ -42,6 +48,7 @@ pub view JobHeader(number: JobNumber, job: Job, kit: Kit) {
       "Installed {locale.date(installed.day)}. This record keeps the product figures that were used at the time."
     </p>
   }
+  <SaleNote number={number} job={job} kit={kit}/>
   if not job.details.notes.is_blank() { <p class="notes">{job.details.notes}</p> }
   if @is_editing {
     <DetailsForm number={number} saved={job.details} on.close={@is_editing = false}/>

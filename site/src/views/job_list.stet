@@ -26,6 +26,14 @@ pub data JobRow {
 
 pub JobRow is fields.Fields
 
+table stage(is_installed: Bool, is_sold: Bool, is_in_stock: Bool) -> Str {
+  true  | _     | _     => "Installed"
+  false | true  | true  => "Sold"
+  false | true  | false => "Sold, awaiting stock"
+  false | false | true  => "Quoted"
+  false | false | false => "Awaiting stock"
+}
+
 pub fn job_row(book: Book, number: JobNumber, job: Job) -> JobRow {
   kit = book.kit_for(job) else panic("a job's products are always in the book")
   is_in_stock = kit.panel.is_in_stock and kit.inverter.is_in_stock
@@ -37,13 +45,7 @@ pub fn job_row(book: Book, number: JobNumber, job: Job) -> JobRow {
     inverter: kit.inverter.name,
     panels: job.design.panel_count(),
     kilowatts: wording.array_kilowatts(job.design, kit),
-    stage: if job.is_installed() {
-      "Installed"
-    } else if is_in_stock {
-      "Quoted"
-    } else {
-      "Awaiting stock"
-    },
+    stage: stage(job.is_installed(), job.sale is not none, is_in_stock),
     standing: wording.standing(job.design, kit),
   }
 }

@@ -3,7 +3,7 @@ import test_tabs { BrowserTab, css, open_tab }
 import ../rules/fixtures { book_with, design_of }
 import ../rules/job { Details }
 import ../rules/products { Input, Inverter, Panel }
-import ./steps { fill, open_with }
+import ./steps { fill, open_with, sample_with_sold }
 
 with test_tabs
 
@@ -84,6 +84,18 @@ test "an installed job's sheet has its date, and the figures from that time" {
 
   // At -6 °C one panel gave 42.4535 V, and the strings have 9 and 6.
   expect tab.texts(css(".cold b")) == ["382.1 V", "254.8 V"]
+}
+
+test "a sold job's sheet has the sale and how far the array is from it, and no controls" {
+  tab = open_with(sample_with_sold([3]), "/jobs/3")
+  tab.click("Take a panel from string 1")
+  expect tab.is_visible(css(".sale button"))
+  on_paper(tab)
+  expect not tab.is_visible(css("button"))
+  expect tab.texts(css(".sale p")) == [
+    "Sold as 15 × Banksia 440 (440 W) with the Kestrel 5K (5000 W), 6.60 kW.",
+    "The array is now 0.44 kW under.",
+  ]
 }
 
 fn warranty_figures(tab: BrowserTab) -> List<Text> {

@@ -2,6 +2,8 @@
 import json
 import test_tabs { BrowserTab, css, open_tab }
 import ../rules/book { Book }
+import ../rules/job { JobNumber }
+import ../sample
 
 pub fn open_with(saved: Book, address: Str) -> BrowserTab {
   tab = open_tab(address)
@@ -14,4 +16,17 @@ pub fn open_with(saved: Book, address: Str) -> BrowserTab {
 pub fn fill(tab: BrowserTab, label: Str, text: Str) {
   tab.click(css("dialog label", showing: label))
   tab.type(css(":focus"), text)
+}
+
+pub fn sample_with_sold(numbers: [Int]) -> Book {
+  var made = sample.sample_book()
+  for number in numbers { made.sell(JobNumber(number)) }
+  made
+}
+
+pub fn set_power(tab: BrowserTab, panel: Str, watts: Int) {
+  tab.visit("/products")
+  tab.click(panel)
+  fill(tab, "Power", "{watts}")
+  tab.click("Save")
 }
