@@ -135,6 +135,11 @@ pub fn explain_obstacle(obstacle: Obstacle, design: Design, kit: Kit) -> Text {
     }
     :no_room(shortest) => "No roof face has room for the shortest string, of {panels(shortest)}."
     :too_far(nearest) => "No wiring of {panels(design.panel_count())} fits this roof and inverter. The nearest has {nearest}."
+    :outside_margin(nearest, margin, ceiling) => {
+      size = kilowatts(nearest * kit.panel.watts)
+      "No wiring within {margin}% of the sold size fits this roof and inverter, whose array may be up to {ceiling} W. The nearest is {size} kW."
+    }
+    :over_ceiling(fewest, ceiling) => "The smallest wiring that passes has {panels(fewest)}, or {fewest * kit.panel.watts} W, but the array on the {kit.inverter.name} may only be up to {ceiling} W."
   }
 }
 
@@ -145,7 +150,7 @@ pub fn explain_unworkable(obstacle: Obstacle, design: Design, kit: Kit) -> Text 
     .filter(face => face.direction.is_southerly())
     .map(face => "the {face.direction.label.lower_ascii()} face ({face.name})")
 
-  if obstacle is :no_room(_) | :too_far(_) and not southerly.is_empty() {
+  if obstacle is :no_room(_) | :too_far(_) | :outside_margin(_, _, _) and not southerly.is_empty() {
     "{reason} A swap adds no panels to {southerly.join(" or ")}."
   } else {
     reason

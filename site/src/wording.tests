@@ -42,11 +42,19 @@ test "each obstacle is explained with its own figures" {
       Obstacle.too_far(11),
       "No wiring of 13 panels fits this roof and inverter. The nearest has 11.",
     ),
+    (
+      Obstacle.outside_margin(11, 4, 6666),
+      "No wiring within 4% of the sold size fits this roof and inverter, whose array may be up to 6666 W. The nearest is 4.40 kW.",
+    ),
+    (
+      Obstacle.over_ceiling(4, 1333),
+      "The smallest wiring that passes has 4 panels, or 1600 W, but the array on the Plain 5K may only be up to 1333 W.",
+    ),
   )
   expect explain_obstacle(obstacle, plain, fixtures.kit) == words
 }
 
-test "a swap's card names the southerly faces, if it blames the roof or the count" {
+test "a swap's card names the southerly faces, if it blames the roof or the size" {
   var roof = design_of(List.filled(8, 9), [])
   for i, direction in Direction.all { roof.faces[FaceId(i + 1)].direction = direction }
 
@@ -54,6 +62,8 @@ test "a swap's card names the southerly faces, if it blames the roof or the coun
   (obstacle, added) = each(
     (Obstacle.no_room(4), note),
     (Obstacle.too_far(11), note),
+    (Obstacle.outside_margin(11, 4, 6666), note),
+    (Obstacle.over_ceiling(4, 1333), ""),
     (Obstacle.no_length(4, 2), ""),
     (Obstacle.too_long(118), ""),
     (Obstacle.too_much_current, ""),

@@ -9,6 +9,9 @@ import ./products { Kit }
 // panels to a southerly face.
 pub type Purpose = new_layout | swap
 
+// The array to get as near to as possible. One that's given in watts is never over its ceiling.
+pub type Aim = panels(Int) | watts(wanted: Int, ceiling: Int)
+
 // What's wrong with a plan, from most to least important.
 data Cost {
   // Panels that are added to a face or taken off one.
@@ -27,9 +30,9 @@ data Plan { panels: Int = 0, cost: Cost = Cost {}, feeds: List<(FaceId, Feed)> =
 // The cheapest plan for each number of panels, of those that use one set of inputs.
 type Plans = Map<Int, Plan>
 
-// Restrings a design with as near to `wanted` panels as can pass, or the fewer of two that are as
-// near. Returns none if not even one string can pass.
-pub fn suggest(design: Design, kit: Kit, wanted: Int, purpose: Purpose) -> Design? {
+// Restrings a design as near to its aim as can pass, or with the smaller of two arrays that are as
+// near. Returns none if not even one string can pass, within any ceiling.
+pub fn suggest(design: Design, kit: Kit, aim: Aim, purpose: Purpose) -> Design? {
   claim if result is some(suggested) {
     suggested.all_pass(kit)
       and identical(suggested, Design { ..design, strings: suggested.strings })
@@ -48,12 +51,19 @@ pub fn suggest(design: Design, kit: Kit, wanted: Int, purpose: Purpose) -> Desig
   }
 
   claim if purpose == :swap and result is some(suggested) { suggested.spares_the_south(design) }
+  claim if aim is :watts(_, ceiling) and result is some(suggested) {
+    suggested.panel_count() * kit.panel.watts <= ceiling
+  }
 
-  plan = try best_plan(design, kit, wanted, purpose)
+  plan = try best_plan(design, kit, aim, purpose)
   suggested = Design { ..design, strings: number_strings(plan) }
   if not suggested.all_pass(kit) { panic("the search proposed a string that doesn't pass") }
   if design.faces.any((id, _) => suggested.panels_on(id) > allowance(design, kit, id, purpose)) {
     panic("the search proposed more panels than a face may have")
+  }
+
+  if aim is :watts(_, ceiling) and suggested.panel_count() * kit.panel.watts > ceiling {
+    panic("the search proposed an array that's over its ceiling")
   }
 
   suggested
@@ -70,9 +80,17 @@ fn allowance(design: Design, kit: Kit, id: FaceId, purpose: Purpose) -> Int {
   }
 }
 
-fn best_plan(design: Design, kit: Kit, wanted: Int, purpose: Purpose) -> Plan? {
+fn best_plan(design: Design, kit: Kit, aim: Aim, purpose: Purpose) -> Plan? {
+  panel_watts = kit.panel.watts
+  wanted_watts = match aim {
+    :panels(count) => count * panel_watts
+    :watts(wanted, _) => wanted
+  }
+
   // A plan with more panels than this could drop a string, or shorten one input's, and be nearer.
-  most = wanted + max(electrics.shortest_string(kit, design.conditions), products.max_sockets)
+  var most = wanted_watts.ceil_div(panel_watts)
+    + max(electrics.shortest_string(kit, design.conditions), products.max_sockets)
+  if aim is :watts(_, ceiling) { most = min(most, ceiling / panel_watts) }
   ways = feeds.ways(kit, design.conditions, most)
 
   var by_inputs = List.filled(ways.size, Plans())
@@ -86,7 +104,7 @@ fn best_plan(design: Design, kit: Kit, wanted: Int, purpose: Purpose) -> Plan? {
   by_inputs
     .flat_map(plans => plans.values())
     .filter(plan => plan.panels > 0)
-    .min_by(plan => ((plan.panels - wanted).abs(), plan.panels, plan.cost))
+    .min_by(plan => ((plan.panels * panel_watts - wanted_watts).abs(), plan.panels, plan.cost))
 }
 
 // Prices each of the ways to put up to `allowed` panels on one face.

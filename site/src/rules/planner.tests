@@ -2,10 +2,11 @@ import random
 import ./fixtures { design_of }
 import ./products { Hundredths, Input, Inverter, Panel }
 import ./roof { Direction }
+import ./sale { Sale, SoldProduct }
 import ./verdict
 
 fn strings_for(design: Design, wanted: Int, kit: Kit = fixtures.kit) -> List<(Int, Int, Int)> {
-  suggested = suggest(design, kit, wanted, :new_layout) else return []
+  suggested = suggest(design, kit, :panels(wanted), :new_layout) else return []
   suggested.strings.values()
     .map(string => (Int(string.face), Int(string.input), Int(string.panels)))
 }
@@ -132,9 +133,11 @@ fn rank(wiring: Design, quoted: Design, wanted: Int) -> List<Int> {
 
 fn expect_the_best(design: Design, kit: Kit, wanted: Int) {
   wirings = passing_wirings(Design { ..design, strings: Map() }, kit)
-  expect suggest(design, kit, wanted, :new_layout).map(found => rank(found, design, wanted))
+  expect suggest(design, kit, :panels(wanted), :new_layout)
+      .map(found => rank(found, design, wanted))
     == wirings.map(wiring => rank(wiring, design, wanted)).min()
   expect_the_best_swap(design, kit, wirings)
+  expect_the_best_when_sold(design, kit, wirings, wanted)
 }
 
 fn adds_to_the_south(wiring: Design, quoted: Design) -> Bool {
@@ -162,6 +165,76 @@ fn expect_the_best_swap(quoted: Design, kit: Kit, wirings: [Design]) {
       :unworkable(:too_far(nearest)) =>
         expect best is some(ranks) and ranks[0] > leeway and ranks[1] == nearest
       :unworkable(_) => expect best is none
+    }
+  }
+}
+
+// The job may have been sold with other products, and edited since. The figures are mostly round,
+// so that ties and sizes that are exactly at a limit are common.
+fn expect_the_best_when_sold(quoted: Design, kit: Kit, wirings: [Design], wanted: Int) {
+  // Of the wirings of one size, a swap chooses as it does for an unsold job.
+  var best_by_size = Map<Int, List<Int>>()
+  for wiring in wirings.filter(wiring => not adds_to_the_south(wiring, quoted)) {
+    ranks = rank(wiring, quoted, 0)
+    edit best = best_by_size.get_or_insert(wiring.panel_count() * kit.panel.watts, copy ranks)
+    if ranks < best { best = ranks }
+  }
+
+  var dice = random.new(u32(wanted * 1000 + wirings.size % 1000))
+  for _ in 0..3 {
+    count = [wanted, max(1, quoted.panel_count()), 1 + dice.below(20)][dice.below(3)]
+    watts = [400, 400, 300, 380, 420, 500, 350 + dice.below(100)][dice.below(7)]
+    rated = max(50, count * watts * [50, 70, 75, 80, 100][dice.below(5)] / 100)
+    var rerated = copy kit
+    rerated.inverter.watts = [rated, rated, max(50, rated / 2), rated + 300][dice.below(4)]
+    sold = Sale {
+      panels: count,
+      panel: SoldProduct { name: "Old panel", watts },
+      inverter: SoldProduct { name: "Old inverter", watts: rated },
+    }
+
+    expect_its_verdicts(quoted, rerated, sold, best_by_size)
+  }
+}
+
+fn keeps_the_ratio(size: Int, kit: Kit, sold: Sale) -> Bool {
+  sold_size = sold.panels * sold.panel.watts
+  (array, rating) = if sold_size * 3 > sold.inverter.watts * 4 {
+    (sold_size, Int(sold.inverter.watts))
+  } else {
+    (4, 3)
+  }
+
+  size * rating <= kit.inverter.watts * array
+}
+
+// The ticket's rule, over every size that passes and adds nothing to a southerly face.
+fn expect_its_verdicts(quoted: Design, kit: Kit, sold: Sale, best_by_size: Map<Int, List<Int>>) {
+  (sold_size, present) = (sold.panels * sold.panel.watts, quoted.panel_count() * kit.panel.watts)
+  sizes = best_by_size.keys()
+    .filter(size => keeps_the_ratio(size, kit, sold))
+    .sorted_by(size => ((size - sold_size).abs(), size))
+
+  for margin in 0..=10 {
+    (least, most) = (sold_size * (100 - margin), sold_size * (100 + margin))
+    allowed = sizes.filter(size => least <= size * 100 <= most)
+    is_fine = quoted.all_pass(kit)
+      and least <= present * 100 <= most
+      and keeps_the_ratio(present, kit, sold)
+
+    judged = verdict.judge_sold(quoted, kit, sold, margin)
+    expect (judged is :fine) == is_fine
+    match judged {
+      :fine => {}
+      :restring(found) => {
+        expect found.all_pass(kit) and not adds_to_the_south(found, quoted)
+        expect allowed.first() is some(size) and rank(found, quoted, 0) == best_by_size[size]
+      }
+      :unworkable(:outside_margin(nearest, _, _)) =>
+        expect allowed.is_empty() and sizes.first() == nearest * kit.panel.watts
+      :unworkable(:over_ceiling(fewest, _)) =>
+        expect sizes.is_empty() and best_by_size.keys().min() == fewest * kit.panel.watts
+      :unworkable(_) => expect best_by_size.is_empty()
     }
   }
 }

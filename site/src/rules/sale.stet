@@ -1,8 +1,12 @@
-// What a customer agreed to buy.
+// What a customer agreed to buy, and the limits that this puts on a swap.
 import ./design { Design }
-import ./products { Kit, Name, Watts }
+import ./products { Inverter, Kit, Name, Watts }
 
 pub type PanelCount = Int where it >= 1
+
+// The percentage by which a swap may leave an array over or under its sold size.
+pub const max_margin = 10
+pub type Margin = Int where 0 <= it <= max_margin
 
 // A product as it was at the sale. It's a copy, so it outlasts edits to the product, and deletion.
 pub data SoldProduct { name: Name, watts: Watts }
@@ -26,3 +30,35 @@ pub spec fn Sale.describes(self, design: Design, kit: Kit) -> Bool {
 
 // The sold size.
 pub fn Sale.watts(self) -> Int { @panels * @panel.watts }
+
+pub fn Sale.is_near(self, watts: Int, margin: Margin) -> Bool {
+  claim result == @margin_allows(watts, margin)
+
+  (watts - @watts()).abs() * 100 <= @watts() * margin
+}
+
+pub fn Sale.is_oversize(self) -> Bool { @watts() * 3 > @inverter.watts * 4 }
+
+// The most watts that a swap may put on this inverter.
+pub fn Sale.ceiling(self, inverter: Inverter) -> Int {
+  claim every watts: Int { (watts <= result) == @ratio_allows(watts, inverter) }
+
+  if @is_oversize() { inverter.watts * @watts() / @inverter.watts } else { inverter.watts * 4 / 3 }
+}
+
+// The claims use these in place of the code above, so that a slip in that can't make them true.
+pub spec fn Sale.margin_allows(self, watts: Int, margin: Margin) -> Bool {
+  sold = @panels * @panel.watts
+  sold * (100 - margin) <= watts * 100 <= sold * (100 + margin)
+}
+
+// The array is within four thirds of the inverter's rating, or the ratio that it was sold at.
+pub spec fn Sale.ratio_allows(self, watts: Int, inverter: Inverter) -> Bool {
+  watts * 3 <= inverter.watts * 4
+    or watts * @inverter.watts <= @panels * @panel.watts * inverter.watts
+}
+
+pub spec fn Sale.allows(self, design: Design, kit: Kit, margin: Margin) -> Bool {
+  watts = design.strings.values().sum(string => string.panels) * kit.panel.watts
+  @margin_allows(watts, margin) and @ratio_allows(watts, kit.inverter)
+}

@@ -3,8 +3,9 @@ import ./design { Design, max_length }
 import ./electrics
 import ./planner
 import ./products { Kit }
+import ./sale { Margin, Sale }
 
-// How many panels a job may gain or lose, and still be the job that was quoted.
+// How many panels an unsold job may gain or lose, and still be the job that was quoted.
 pub type Leeway = Int where 0 <= it <= 5
 
 pub type Verdict = fine | restring(Design) | unworkable(Obstacle)
@@ -15,8 +16,11 @@ pub type Obstacle =
   | too_much_current
   | no_room(shortest: Int)
   | too_far(nearest: Int)
+  // These are a sold job's. `nearest` and `fewest` count panels, and `ceiling` is in watts.
+  | outside_margin(nearest: Int, margin: Margin, ceiling: Int)
+  | over_ceiling(fewest: Int, ceiling: Int)
 
-// `kit` has the new products.
+// Judges a job that isn't sold. `kit` has the new products.
 pub fn judge(design: Design, kit: Kit, leeway: Leeway) -> Verdict {
   claim (result is :fine) == design.all_pass(kit)
   claim if result is :restring(suggested) {
@@ -27,19 +31,55 @@ pub fn judge(design: Design, kit: Kit, leeway: Leeway) -> Verdict {
   }
 
   // A job isn't given up if the search has a suggestion within the leeway.
-  claim if planner.suggest(design, kit, design.panel_count(), :swap) returns some(suggested)
-      and -leeway <= suggested.panel_count() - design.panel_count() <= leeway {
+  claim if planner.suggest(design, kit, :panels(design.panel_count()), :swap) returns some(
+    suggested
+  ) and -leeway <= suggested.panel_count() - design.panel_count() <= leeway {
     result is not :unworkable(_)
   }
 
   if design.all_pass(kit) { return :fine }
 
   wanted = design.panel_count()
-  suggested =
-    planner.suggest(design, kit, wanted, :swap) else return :unworkable(obstacle(design, kit))
+  suggested = planner.suggest(design, kit, :panels(wanted), :swap)
+    else return :unworkable(obstacle(design, kit))
   nearest = suggested.panel_count()
   if (nearest - wanted).abs() > leeway { return :unworkable(:too_far(nearest)) }
   :restring(suggested)
+}
+
+// A sold job is held to the size that was sold, whatever its size is now.
+pub fn judge_sold(design: Design, kit: Kit, sale: Sale, margin: Margin) -> Verdict {
+  claim (result is :fine) == (design.all_pass(kit) and sale.allows(design, kit, margin))
+  claim if result is :restring(suggested) {
+    suggested.all_pass(kit)
+      and identical(suggested, Design { ..design, strings: suggested.strings })
+      and sale.allows(suggested, kit, margin)
+      and suggested.spares_the_south(design)
+  }
+
+  // A job isn't given up if the search has a suggestion that keeps the limits.
+  claim if planner.suggest(
+    design,
+    kit,
+    :watts(sale.watts(), sale.ceiling(kit.inverter)),
+    :swap,
+  ) returns some(suggested) and sale.allows(suggested, kit, margin) {
+    result is not :unworkable(_)
+  }
+
+  (present, ceiling) = (design.panel_count() * kit.panel.watts, sale.ceiling(kit.inverter))
+  if design.all_pass(kit) and sale.is_near(present, margin) and present <= ceiling { return :fine }
+
+  if planner.suggest(design, kit, :watts(sale.watts(), ceiling), :swap) is some(suggested) {
+    nearest = suggested.panel_count()
+    if sale.is_near(nearest * kit.panel.watts, margin) { return :restring(suggested) }
+    return :unworkable(:outside_margin(nearest, margin, ceiling))
+  }
+
+  // The ceiling is to blame if there's any wiring without it.
+  smallest =
+    planner.suggest(design, kit, :panels(1), :swap) else return :unworkable(obstacle(design, kit))
+  :unworkable(:over_ceiling(smallest.panel_count(), ceiling))
 }
 
 // Says why a design has no suggestion at all.

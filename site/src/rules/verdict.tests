@@ -47,3 +47,47 @@ test "the roof is blamed if just one length and one input would do" {
   design.conditions.max_volts = 172
   expect judge(design, kit_with(Panel { ..panel, isc: 20 }), 5) == :unworkable(:no_room(4))
 }
+
+// The sale is of so many of the plain 400 W panels, with the plain 5,000 W inverter.
+fn sale_of(count: Int) -> Sale {
+  Sale.of(design_of([30], [(1, 0, count)]), fixtures.kit) else panic("it has a string")
+}
+
+fn with_power(watts: Int) -> Kit { kit_with(Panel { ..panel, watts }) }
+
+test "a sold job may be exactly at its margin, over or under, and no further" {
+  full = design_of([10], [(1, 0, 10)])
+  expect judge_sold(full, with_power(each(380, 420)), sale_of(10), 5) == :fine
+  expect judge_sold(full, with_power(379), sale_of(10), 5)
+    == :unworkable(:outside_margin(10, 5, 6666))
+  expect judge_sold(full, with_power(423), sale_of(10), 5)
+    == :restring(design_of([10], [(1, 0, 9)]))
+}
+
+test "of two sizes that are as near the sold one, the smaller is taken" {
+  // 12 and 13 panels of 416 W are each 208 W from 5,200 W.
+  expect judge_sold(design_of([20], [(1, 0, 5)]), with_power(416), sale_of(13), 5)
+    == :restring(design_of([20], [(1, 0, 12)]))
+}
+
+test "a sold job may be exactly four thirds of its inverter, or at the ratio that was sold" {
+  (sold, rating, count) = each((12, 3600, 12), (20, 3000, 12), (20, 5000, 20))
+  design = design_of([20], [(1, 0, count / 2), (1, 1, count / 2)])
+  var kit = copy fixtures.kit
+  kit.inverter.watts = rating
+  expect sale_of(sold).ceiling(kit.inverter) == count * 400
+  expect (judge_sold(design, kit, sale_of(sold), 0) == :fine) == (sold == count)
+
+  kit.inverter.watts = rating - 1
+  expect judge_sold(design, kit, sale_of(sold), 0) is :unworkable(:outside_margin(nearest, _, _))
+    and nearest == count - 1
+}
+
+test "a sold job with no size at all blames the inverter's rating only if that's the cause" {
+  design = design_of([5], [(1, 0, 5)])
+  var kit = copy fixtures.kit
+  kit.inverter.watts = 1199
+  expect judge_sold(design, kit, sale_of(5), 10) == :unworkable(:over_ceiling(4, 1598))
+  kit.panel.length = 2000
+  expect judge_sold(design, kit, sale_of(5), 10) == :unworkable(:no_room(4))
+}

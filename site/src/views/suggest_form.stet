@@ -17,7 +17,7 @@ fn first_guess(design: Design, kit: Kit) -> Wanted? {
 pub view SuggestForm(design: Design, kit: Kit, on.accept: Design, on.close) {
   var wanted = first_guess(design, kit)
   live suggestion = if @wanted is some(count) {
-    planner.suggest(design, kit, count, :new_layout)
+    planner.suggest(design, kit, :panels(count), :new_layout)
   } else {
     none
   }
