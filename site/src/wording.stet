@@ -2,7 +2,7 @@
 import ./rules/design { Design, FaceId, Fault, PanelString, max_length }
 import ./rules/electrics { ExactAmps, ExactVolts, Tenths }
 import ./rules/products { Hundredths, Kit }
-import ./rules/sale { Sale }
+import ./rules/sale { Margin, Sale }
 import ./rules/verdict { Obstacle }
 
 pub fn kilowatts(watts: Int) -> Hundredths { Hundredths.units((watts + 5) / 10) }
@@ -155,6 +155,24 @@ pub fn explain_unworkable(obstacle: Obstacle, design: Design, kit: Kit) -> Text 
   } else {
     reason
   }
+}
+
+// The limits that a sold job's present strings would break with the new kit, if they'd pass.
+pub fn explain_breaches(design: Design, kit: Kit, sale: Sale, margin: Margin) -> List<Text> {
+  if not design.all_pass(kit) { return [] }
+
+  var breaches = List<Text>()
+  (watts, ceiling) = (design.panel_count() * kit.panel.watts, sale.ceiling(kit.inverter))
+  if not sale.is_near(watts, margin) {
+    breaches.push("Its present strings would give {kilowatts(watts)} kW, which is outside the {margin}% margin.")
+  }
+
+  if watts > ceiling {
+    limit = if sale.is_oversize() { "the ratio that it was sold at" } else { "four thirds" }
+    breaches.push("Its present strings would be {array_percent(design, kit)}% of the inverter's rating, which is over {limit}.")
+  }
+
+  breaches
 }
 
 // The lengths and inputs of one face's strings, as in "7 (A) + 6 (B)".

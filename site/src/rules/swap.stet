@@ -1,17 +1,26 @@
 // Swapping one product for another in the quotes that need it.
-import ./book { Book, keeps_installed }
+import ./book { Book, keeps_installed, keeps_sales }
 import ./design { Design }
 import ./job { Job, JobNumber, ProductId }
 import ./products { Kit }
+import ./sale { Margin }
 import ./verdict { Leeway, Verdict }
 
-pub data Swap { from: ProductId, to: ProductId, leeway: Leeway }
+// Unsold jobs go by the leeway, and sold ones by the margin.
+pub data Swap { from: ProductId, to: ProductId, leeway: Leeway, margin: Margin }
 
 // What a swap would do to one job.
 pub data Outcome { key number: JobNumber, job: Job, before: Kit, after: Kit, verdict: Verdict }
 
 fn Swap.made_in(self, job: Job) -> Job {
   if job.panel == @from { Job { ..job, panel: @to } } else { Job { ..job, inverter: @to } }
+}
+
+fn Swap.judge(self, job: Job, kit: Kit) -> Verdict {
+  match job.sale {
+    some(sold) => verdict.judge_sold(job.design, kit, sold, @margin)
+    none => verdict.judge(job.design, kit, @leeway)
+  }
 }
 
 // The new product's figures, with those of the job's other product.
@@ -37,7 +46,7 @@ pub fn Swap.outcome(self, book: Book, number: JobNumber) -> Outcome? {
       and identical(some(outcome.job), book.jobs.get(number))
       and identical(some(outcome.before), book.kit_for(outcome.job))
       and identical(some(outcome.after), @new_kit(book, outcome.job))
-      and identical(outcome.verdict, verdict.judge(outcome.job.design, outcome.after, @leeway))
+      and identical(outcome.verdict, @judge(outcome.job, outcome.after))
   }
 
   job = try book.jobs.get(number)
@@ -45,22 +54,25 @@ pub fn Swap.outcome(self, book: Book, number: JobNumber) -> Outcome? {
 
   before = try book.kit_for(job)
   after = try book.kit_for(@made_in(job))
-  Outcome { number, job, before, after, verdict: verdict.judge(job.design, after, @leeway) }
+  Outcome { number, job, before, after, verdict: @judge(job, after) }
 }
 
 pub fn Swap.outcomes(self, book: Book, numbers: [JobNumber]) -> List<Outcome> {
   numbers.filter_map(number => @outcome(book, number))
 }
 
-// Only the one product and the strings have changed, the panel count is within the leeway, and no
-// southerly face has gained a panel.
-spec fn Swap.keeps_the_quote(self, was: Job, now: Job) -> Bool {
+// Only the one product and the strings have changed, and no southerly face has gained a panel. A
+// sold job is within its sale's limits, and any other's panel count is within the leeway.
+spec fn Swap.keeps_the_quote(self, was: Job, now: Job, kit: Kit) -> Bool {
   design = Design { ..was.design, strings: now.design.strings }
   has_new_panel = was.panel == @from and identical(now, Job { ..was, panel: @to, design })
   has_new_inverter = was.inverter == @from and identical(now, Job { ..was, inverter: @to, design })
-  (has_new_panel or has_new_inverter)
-    and -@leeway <= panels_in(now) - panels_in(was) <= @leeway
-    and now.design.spares_the_south(was.design)
+  keeps_its_size = match was.sale {
+    some(sold) => sold.allows(now.design, kit, @margin)
+    none => -@leeway <= panels_in(now) - panels_in(was) <= @leeway
+  }
+
+  (has_new_panel or has_new_inverter) and keeps_its_size and now.design.spares_the_south(was.design)
 }
 
 spec fn panels_in(job: Job) -> Int { job.design.strings.values().sum(string => string.panels) }
@@ -86,9 +98,14 @@ pub fn Swap.apply(self, edit book: Book, number: JobNumber) -> Bool {
   }
 
   // Nor does it get a pass by changing the site, the size of the job or a product's figures.
-  claim if result { @keeps_the_quote((old book).jobs[number], book.jobs[number]) }
+  claim if result {
+    book.kit_for(book.jobs[number]) is some(kit)
+      and @keeps_the_quote((old book).jobs[number], book.jobs[number], kit)
+  }
+
   claim book.differs_only_in(number, old book)
   claim keeps_installed(old book, book) and keeps_installed(book, old book)
+  claim keeps_sales(old book, book)
 
   outcome = @outcome(book, number) else return false
   design = match outcome.verdict {
@@ -106,7 +123,7 @@ pub fn Swap.apply(self, edit book: Book, number: JobNumber) -> Bool {
 // it was.
 spec fn Swap.settles(self, book: Book, was: Job, now: Job) -> Bool {
   if @concerns(book, was) and @new_kit(book, was) is some(kit) {
-    match verdict.judge(was.design, kit, @leeway) {
+    match @judge(was, kit) {
       :fine => @gives(was.design, kit, was, now)
       :restring(suggested) => @gives(suggested, kit, was, now)
       :unworkable(_) => identical(now, was)
@@ -117,12 +134,13 @@ spec fn Swap.settles(self, book: Book, was: Job, now: Job) -> Bool {
 }
 
 spec fn Swap.gives(self, offered: Design, kit: Kit, was: Job, now: Job) -> Bool {
-  @keeps_the_quote(was, now) and identical(now.design, offered) and offered.all_pass(kit)
+  @keeps_the_quote(was, now, kit) and identical(now.design, offered) and offered.all_pass(kit)
 }
 
 // Returns how many of the jobs were swapped.
 pub fn Swap.apply_to_all(self, edit book: Book, numbers: Set<JobNumber>) -> Int {
   claim keeps_installed(old book, book) and keeps_installed(book, old book)
+  claim keeps_sales(old book, book)
   claim book.differs_only_in_jobs(old book)
   claim every number, was in old book.jobs {
     book.jobs.get(number) is some(now)

@@ -1,12 +1,12 @@
 // One job in a swap's results, with its roof as it would be.
 import ../rules/design { Design }
 import ../rules/products { Kit }
-import ../rules/swap { Outcome }
+import ../rules/swap { Outcome, Swap }
 import ../state
 import ../wording
 import ./roof_drawing { FaceDrawing }
 
-pub view OutcomeCard(outcome: Outcome, on.swap) {
+pub view OutcomeCard(swap: Swap, outcome: Outcome, on.swap) {
   (was, kit) = (outcome.job.design, outcome.after)
   now = if outcome.verdict is :restring(suggested) { suggested } else { was }
   customer = state.book.customers.get(outcome.job.details.customer)?.name else ""
@@ -23,6 +23,12 @@ pub view OutcomeCard(outcome: Outcome, on.swap) {
         </div>
       }
     </div>
+    if outcome.job.sale is some(sale) {
+      <b class="sold">"Sold at {wording.kilowatts(sale.watts())} kW"</b>
+      for breach in wording.explain_breaches(was, kit, sale, swap.margin) {
+        <small class="muted breach">{breach}</small>
+      }
+    }
     if first_fault(was, kit) is some(fault) { <small class="muted why">{fault}</small> }
     if outcome.verdict is :unworkable(obstacle) {
       <p class="obstacle">{wording.explain_unworkable(obstacle, was, kit)}</p>

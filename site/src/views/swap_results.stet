@@ -57,7 +57,7 @@ pub view SwapResults(swap: Swap, numbers: [JobNumber]) {
         <h3 class="row">{pile.title}<span class="end">"{sorted.size}"</span></h3>
         if sorted.is_empty() { <p class="muted">"None of the selected jobs."</p> }
         for outcome in sorted {
-          <OutcomeCard outcome={outcome} on.swap={make_swap(swap, [outcome.number])}/>
+          <OutcomeCard swap={swap} outcome={outcome} on.swap={make_swap(swap, [outcome.number])}/>
         }
       </div>
     }

@@ -3,6 +3,7 @@ import extra/data_table { column }
 import ../app { Layout }
 import ../rules/book { Book }
 import ../rules/job { JobNumber, ProductId }
+import ../rules/sale { Margin, max_margin }
 import ../rules/swap { Swap }
 import ../rules/verdict { Leeway }
 import ../state
@@ -21,6 +22,7 @@ view SwapScreen(
   edit from: ProductId? = none,
   edit to: ProductId? = none,
   edit leeway: Leeway = 0,
+  edit margin: Margin = 5,
   // The numbers of the jobs that aren't selected, with commas between them.
   edit skip: Text = "",
 ) at "/swap" in Layout {
@@ -53,21 +55,40 @@ view SwapScreen(
           <optgroup label="Inverters"><InverterOptions/></optgroup>
         </select>
       </label>
-      <label>
-        "Each job may gain or lose"
-        <select value={edit @leeway}>
-          <option value="0">"No panels"</option>
-          for count in 1..=5 { <option value="{count}">{wording.panels(count)}</option> }
-        </select>
-      </label>
+      <div>
+        <label>
+          "Each job may gain or lose"
+          <select value={edit @leeway}>
+            <option value="0">"No panels"</option>
+            for count in 1..=5 { <option value="{count}">{wording.panels(count)}</option> }
+          </select>
+        </label>
+        <small class="muted">"Sold jobs go by their margin instead."</small>
+      </div>
+      <div>
+        <label>
+          "Margin for sold jobs"
+          <select value={edit @margin}>
+            for percent in 0..=max_margin { <option value="{percent}">"{percent}%"</option> }
+          </select>
+        </label>
+        <small class="muted">"Over or under the size that was sold."</small>
+      </div>
     </div>
-    <Trial key={product} from={product} to={edit @to} skip={edit @skip} leeway={@leeway}/>
+    <Trial
+      key={product}
+      from={product}
+      to={edit @to}
+      skip={edit @skip}
+      leeway={@leeway}
+      margin={@margin}
+    />
   } else {
     <p class="empty">"There are no products to swap yet."</p>
   }
 }
 
-view Trial(from: ProductId, edit to: ProductId?, edit skip: Text, leeway: Leeway) {
+view Trial(from: ProductId, edit to: ProductId?, edit skip: Text, leeway: Leeway, margin: Margin) {
   live quotes = state.book.quotes_for(from)
     .map(number => job_list.job_row(state.book, number, state.book.jobs[number]))
   live strung = @quotes.filter(row => row.panels > 0)
@@ -123,12 +144,13 @@ view Trial(from: ProductId, edit to: ProductId?, edit skip: Text, leeway: Leeway
       from={from}
       chosen={@chosen}
       leeway={leeway}
+      margin={margin}
       numbers={@selected}
       on.choose={@to = value}
     />
   </div>
   if @chosen is some(replacement) and not @strung.is_empty() {
-    <SwapResults swap={Swap { from, to: replacement, leeway }} numbers={@selected}/>
+    <SwapResults swap={Swap { from, to: replacement, leeway, margin }} numbers={@selected}/>
   }
 }
 
@@ -136,6 +158,7 @@ view Candidates(
   from: ProductId,
   chosen: ProductId?,
   leeway: Leeway,
+  margin: Margin,
   numbers: [JobNumber],
   on.choose: ProductId,
 ) {
@@ -160,7 +183,7 @@ view Candidates(
               " " <span class="badge warning">"Out of stock"</span>
             }
           </b>
-          <Tally swap={Swap { from, to: other.id, leeway }} numbers={numbers}/>
+          <Tally swap={Swap { from, to: other.id, leeway, margin }} numbers={numbers}/>
         </button>
       }
     </div>
