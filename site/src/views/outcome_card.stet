@@ -29,7 +29,9 @@ pub view OutcomeCard(swap: Swap, outcome: Outcome, on.swap) {
         <small class="muted breach">{breach}</small>
       }
     }
-    if first_fault(was, kit) is some(fault) { <small class="muted why">{fault}</small> }
+    if first_fault(was, kit, state.book.product_name(swap.to)) is some(fault) {
+      <small class="muted why">{fault}</small>
+    }
     if outcome.verdict is :unworkable(obstacle) {
       <p class="obstacle">{wording.explain_unworkable(obstacle, was, kit)}</p>
     } else {
@@ -71,10 +73,11 @@ fn peak(design: Design, kit: Kit) -> Text {
   "{wording.cold_figure(volts)} V"
 }
 
-fn first_fault(design: Design, kit: Kit) -> Text? {
+fn first_fault(design: Design, kit: Kit, replacement: Str) -> Text? {
   for label, string in design.strings {
     fault = design.faults(kit, string).first() else continue
-    return "String {label} fails as quoted. {wording.explain_fault(fault, design, kit, string)}"
+    reason = wording.explain_fault(fault, design, kit, string)
+    return "String {label} fails with the {replacement}. {reason}"
   }
 
   none

@@ -1,4 +1,4 @@
-// What the swap screen makes of a sold job.
+// What a job's card says, mostly when the job is sold.
 import test_tabs { BrowserTab, css, open_tab }
 import ./steps { open_with, sample_with_sold, set_power }
 
@@ -150,4 +150,13 @@ test "a card names both limits if both are broken, and neither if the strings fa
     "Its present strings would be 150% of the inverter's rating, which is over four thirds.",
   ]
   expect on_card(tab, 4, ".breach") == [] and on_card(tab, 4, ".why").size == 1
+}
+
+test "a string that fails names the replacement, whether or not the job is sold" {
+  tab = open_with(sample_with_sold([3]), "/")
+  try_swap(tab, "Kestrel 5K", "Wren 3K")
+  for number in [3, 8] {
+    expect on_card(tab, number, ".why")
+      == ["String 2 fails with the Wren 3K. Input B isn't on the Wren 3K."]
+  }
 }

@@ -112,7 +112,7 @@ test "a card says why the old strings fail, and draws the new ones" {
   tab = open_tab("/swap")
   card = ".pile-restring article:first-of-type"
   expect tab.texts(css("{card} .why")) == [
-    "String 1 fails as quoted. On the coldest morning it's over the inverter's 600 V limit, which allows 10 panels.",
+    "String 1 fails with the Wattle 435. On the coldest morning it's over the inverter's 600 V limit, which allows 10 panels.",
   ]
   expect tab.count(css("{card} .wire-2 .module")) == 7 and tab.count(css("{card} .failing")) == 0
   expect tab.count(css(".pile-unworkable .failing .module")) == 9
