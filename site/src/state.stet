@@ -66,7 +66,9 @@ pub fn redesign(number: JobNumber, make_change: pure fn(edit Design)) {
   change((edit saved) => saved.redesign(number, make_change))
 }
 
-pub fn sell(number: JobNumber) { remember(save((edit saved) => step.sell(edit saved, number))) }
+pub fn sell(number: JobNumber) {
+  remember(save((edit saved) => step.sell(edit saved, number)))
+}
 
 pub fn cancel_sale(number: JobNumber) {
   remember(save((edit saved) => step.cancel_sale(edit saved, number)))

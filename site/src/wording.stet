@@ -164,12 +164,16 @@ pub fn explain_breaches(design: Design, kit: Kit, sale: Sale, margin: Margin) ->
   var breaches = List<Text>()
   (watts, ceiling) = (design.panel_count() * kit.panel.watts, sale.ceiling(kit.inverter))
   if not sale.is_near(watts, margin) {
-    breaches.push("Its present strings would give {kilowatts(watts)} kW, which is outside the {margin}% margin.")
+    breaches.push(
+      "Its present strings would give {kilowatts(watts)} kW, which is outside the {margin}% margin."
+    )
   }
 
   if watts > ceiling {
     limit = if sale.is_oversize() { "the ratio that it was sold at" } else { "four thirds" }
-    breaches.push("Its present strings would be {array_percent(design, kit)}% of the inverter's rating, which is over {limit}.")
+    breaches.push(
+      "Its present strings would be {array_percent(design, kit)}% of the inverter's rating, which is over {limit}."
+    )
   }
 
   breaches

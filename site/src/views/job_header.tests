@@ -1,6 +1,6 @@
 import test_tabs { css, open_blank_tab, open_tab, wait }
 import time
-import ./steps { fill }
+import ./steps { fill, wattle_swap }
 
 with test_tabs
 
@@ -49,7 +49,7 @@ const backdated = "These are today's figures. Check them against what was fitted
 fn days_from_now(days: Int) -> Text { "{time.date(Clock.now() + 24h * days)}" }
 
 test "the form names what it will lock, and warns while the day is before today" {
-  tab = open_tab("/swap")
+  tab = open_tab(wattle_swap)
   tab.click("Swap job 3")
   tab.visit("/jobs/3")
   tab.click("Mark installed")
@@ -91,7 +91,7 @@ test "today is the installer's own, and ends at her midnight with the form open"
 }
 
 test "an open form shows another tab's swap, and locks what it shows" {
-  (first, second) = (open_tab("/jobs/3"), open_tab("/swap"))
+  (first, second) = (open_tab("/jobs/3"), open_tab(wattle_swap))
   first.click("Mark installed")
   expect first.texts(css("dialog dd"))[0] == "Banksia 440, 440 W, Voc 39.40 V"
   second.click("Swap job 3")

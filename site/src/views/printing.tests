@@ -3,7 +3,7 @@ import test_tabs { BrowserTab, css, open_tab }
 import ../rules/fixtures { book_with, design_of }
 import ../rules/job { Details }
 import ../rules/products { Input, Inverter, Panel }
-import ./steps { fill, open_with, sample_with_sold }
+import ./steps { fill, open_with, sample_with_sold, wattle_swap }
 
 with test_tabs
 
@@ -59,7 +59,7 @@ test "a failing string's sheet says so in words, with the reason and the job's n
 }
 
 test "a sheet that's printed straight after a swap has the new panel and strings, and no toast" {
-  tab = open_tab("/swap")
+  tab = open_tab(wattle_swap)
   tab.click("Pat O'Brien")
   tab.back()
   tab.click("Swap job 4")

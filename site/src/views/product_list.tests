@@ -128,10 +128,10 @@ fn restore_namesakes() -> BrowserTab {
 
 test "a backup with two panels of one name restores, and a job can be swapped to either" {
   set_time_limit(120s)
-  (place, volts) = each((1, "52.60 V, 44.30 V"), (2, "41.10 V, 34.50 V"))
+  (place, volts) = each((3, "52.60 V, 44.30 V"), (2, "41.10 V, 34.50 V"))
   tab = restore_namesakes()
   tab.visit("/swap")
-  expect tab.texts(css(".candidate b"))[..2] == ["Wattle 435", "Wattle 435"]
+  expect tab.texts(css(".candidate b"))[..3] == ["Mulga 370", "Wattle 435", "Wattle 435"]
   tab.click(css(".candidate:nth-child({place})"))
   tab.click("Swap job 3")
   tab.visit("/jobs/3")

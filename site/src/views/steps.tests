@@ -5,10 +5,13 @@ import ../rules/book { Book }
 import ../rules/job { JobNumber }
 import ../sample
 
+// The swap screen, with the sample's Wattle 435 as the replacement.
+pub const wattle_swap = "/swap?to=2"
+
 pub fn open_with(saved: Book, address: Str) -> BrowserTab {
-  tab = open_tab(address)
+  tab = open_tab("/")
   tab.store(:unsent, "book", json.encode(saved))
-  tab.reload()
+  tab.visit(address)
   tab
 }
 

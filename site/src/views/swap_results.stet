@@ -2,6 +2,7 @@
 import icons { Icon }
 import widgets/toasts
 import ../rules/job { JobNumber }
+import ../rules/ranking { Candidate }
 import ../rules/swap { Outcome, Swap }
 import ../rules/verdict { Verdict }
 import ../state
@@ -19,16 +20,22 @@ table pile_for(verdict: Verdict) -> Pile {
   :unworkable(_) => :unworkable
 }
 
-// A bar with a piece for each job, to compare one replacement with another.
-pub view Tally(swap: Swap, numbers: [JobNumber]) {
-  live piles = swap.outcomes(state.book, numbers).map(outcome => pile_for(outcome.verdict))
+fn Pile.size_with(self, candidate: Candidate) -> Size {
+  match self {
+    :fine => candidate.fine
+    :restring => candidate.restring
+    :unworkable => candidate.unworkable
+  }
+}
 
+// A bar with a piece for each job, to compare one replacement with another.
+pub view Tally(candidate: Candidate) {
   <small class="muted tally">
-    {Pile.all.map(pile => "{@piles.count(other => other == pile)} {pile.word}").join(" · ")}
+    {Pile.all.map(pile => "{pile.size_with(candidate)} {pile.word}").join(" · ")}
   </small>
   <span class="bar">
-    for i, pile in @piles.sorted_by(each => Int(each)) key i {
-      <span class="piece-{pile.name}"></span>
+    for pile in Pile.all {
+      for _ in 0..pile.size_with(candidate) { <span class="piece-{pile.name}"></span> }
     }
   </span>
 }

@@ -3,6 +3,7 @@ import extra/data_table { column }
 import ../app { Layout }
 import ../rules/book { Book }
 import ../rules/job { JobNumber, ProductId }
+import ../rules/ranking { Candidate }
 import ../rules/sale { Margin, max_margin }
 import ../rules/swap { Swap }
 import ../rules/verdict { Leeway }
@@ -32,6 +33,13 @@ view SwapScreen(
   // An old link may name a product that has gone.
   live replaced =
     state.book.listings().min_by(product => (@from != product.id, @at_first != product.id))?.id
+
+  // The address comes to name a replacement, so it has to say what that replaces.
+  task keep_product {
+    restart on @from, @replaced
+
+    @from = @replaced
+  }
 
   <title>"Swap a product"</title>
   <header>
@@ -102,8 +110,8 @@ view Trial(from: ProductId, edit to: ProductId?, edit skip: Text, leeway: Leeway
   live selected =
     @strung.filter(row => @table.selected.has("{row.number}")).map(row => JobNumber(row.number))
 
-  live chosen =
-    state.book.alternatives_to(from).min_by(other => (@to != other.id, not other.is_in_stock))?.id
+  live candidates = ranking.best_first(state.book, from, leeway, margin, @selected)
+  live chosen = @candidates.min_by(other => @to != other.product.id)?.product.id
 
   live row_ids = @strung.map(row => "{row.number}")
   var seen = List<Text>()
@@ -111,7 +119,7 @@ view Trial(from: ProductId, edit to: ProductId?, edit skip: Text, leeway: Leeway
   // A job is selected when it joins the list, at the start or after an Undo, unless the address
   // skips it. From then on the address follows the table, so that Back and a reload can restore it.
   task keep_selection {
-    restart on @row_ids, @selected, @skip
+    restart on @row_ids, @selected, @skip, @to, @chosen
 
     skipped = @skip.split(',').list().map(id => Text(id))
     for id in @row_ids.filter(id => not @seen.has(id)) {
@@ -121,6 +129,10 @@ view Trial(from: ProductId, edit to: ProductId?, edit skip: Text, leeway: Leeway
 
     @seen = @row_ids
     @skip = @row_ids.filter(id => not @table.selected.has(id)).join(",")
+
+    // The best replacement is known only now that the jobs are selected. Naming it in the address
+    // keeps the screen on it when the order changes.
+    @to = @chosen
   }
 
   <div class="columns choices">
@@ -140,37 +152,22 @@ view Trial(from: ProductId, edit to: ProductId?, edit skip: Text, leeway: Leeway
         }
       </small>
     </div>
-    <Candidates
-      from={from}
-      chosen={@chosen}
-      leeway={leeway}
-      margin={margin}
-      numbers={@selected}
-      on.choose={@to = value}
-    />
+    <Candidates candidates={@candidates} chosen={@chosen} on.choose={@to = value}/>
   </div>
   if @chosen is some(replacement) and not @strung.is_empty() {
     <SwapResults swap={Swap { from, to: replacement, leeway, margin }} numbers={@selected}/>
   }
 }
 
-view Candidates(
-  from: ProductId,
-  chosen: ProductId?,
-  leeway: Leeway,
-  margin: Margin,
-  numbers: [JobNumber],
-  on.choose: ProductId,
-) {
-  live candidates = state.book.alternatives_to(from)
-
+view Candidates(candidates: [Candidate], chosen: ProductId?, on.choose: ProductId) {
   <div class="stack">
     <h2>"Replace it with"</h2>
-    if @candidates.is_empty() {
+    if candidates.is_empty() {
       <p class="empty">"Add another product of this kind to try."</p>
     }
     <div class="candidates">
-      for other in @candidates {
+      for candidate in candidates key candidate.product.id {
+        other = candidate.product
         <button
           class="plain candidate"
           aria-label={other.name}
@@ -183,7 +180,7 @@ view Candidates(
               " " <span class="badge warning">"Out of stock"</span>
             }
           </b>
-          <Tally swap={Swap { from, to: other.id, leeway, margin }} numbers={numbers}/>
+          <Tally candidate={candidate}/>
         </button>
       }
     </div>

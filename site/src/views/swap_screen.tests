@@ -1,18 +1,20 @@
 import random
-import test_tabs { BrowserTab, css, open_tab, role }
-import ./steps { fill }
+import test_tabs { BrowserTab, css, open_tab, role, wait }
+import ./steps { fill, open_with, sample_with_sold, wattle_swap }
 
 with test_tabs
+
+const chosen_tally = css("[aria-pressed=true] .tally")
 
 fn piles(tab: BrowserTab) -> List<Text> {
   ["fine", "restring", "unworkable"].map(pile => tab.texts(css(".pile-{pile} a")).join(", "))
 }
 
 test "the quotes for a panel that's out of stock are sorted into three piles" {
-  tab = open_tab("/swap")
+  tab = open_tab(wattle_swap)
   expect piles(tab)
     == ["Linh Nguyen, Josie Tran", "Pat O'Brien, Eleni Pappas, Hall Orchards", "Harpreet Singh"]
-  expect tab.texts(css(".tally"))[0] == "2 fine · 3 to restring · 1 unworkable"
+  expect tab.texts(chosen_tally) == ["2 fine · 3 to restring · 1 unworkable"]
 
   // At -7 °C the old panel gives 42.552 V, and the new one 56.808 V.
   expect tab.texts(css(".pile-restring article:first-of-type dd"))
@@ -22,7 +24,7 @@ test "the quotes for a panel that's out of stock are sorted into three piles" {
 }
 
 test "a panel of leeway rescues a job" {
-  tab = open_tab("/swap")
+  tab = open_tab(wattle_swap)
   tab.type("Each job may gain or lose", "1 panel")
   expect piles(tab)[2] == "" and tab.texts(css("dd")).has("9 → 8")
   tab.click("Swap job 6")
@@ -34,7 +36,7 @@ test "a panel of leeway rescues a job" {
 }
 
 test "only the jobs that are selected and workable are swapped, in one step" {
-  tab = open_tab("/swap")
+  tab = open_tab(wattle_swap)
   tab.click("Select Linh Nguyen")
   expect piles(tab)[0] == "Josie Tran"
   tab.click("Swap 4 workable jobs")
@@ -51,7 +53,7 @@ test "only the jobs that are selected and workable are swapped, in one step" {
 }
 
 test "a double click swaps one job, and not the one that takes its place" {
-  tab = open_tab("/swap")
+  tab = open_tab(wattle_swap)
   tab.double_click("Swap job 3")
   expect piles(tab)[0] == "Josie Tran"
 }
@@ -70,11 +72,13 @@ test "an inverter can be swapped too, and an oversized array is pointed out" {
 
 test "a link to a product that has gone falls back to one that's there" {
   tab = open_tab("/swap?from=999&to=998")
+  expect chosen(tab) == "With the Mallee 455"
+  tab.click("Wattle 435")
   expect piles(tab)[2] == "Harpreet Singh"
 }
 
 test "undoing a swap puts its jobs back in their piles" {
-  tab = open_tab("/swap")
+  tab = open_tab(wattle_swap)
   before = piles(tab)
   tab.click("Swap 5 workable jobs")
   tab.click("Undo")
@@ -82,7 +86,7 @@ test "undoing a swap puts its jobs back in their piles" {
 }
 
 test "a job gets the strings that its card showed" {
-  tab = open_tab("/swap")
+  tab = open_tab(wattle_swap)
   expect tab.texts(css(".pile-restring article:nth-of-type(2) dd"))[..4]
     == ["12 (A) → 10 (A)", "6 (B)", "5 (C) → 7 (C)", "508.3 V → 565.5 V"]
   tab.click("Swap job 5")
@@ -99,17 +103,17 @@ test "a quote with no strings isn't called fine" {
 }
 
 test "a replacement's bar has a piece for each job, and follows the leeway" {
-  tab = open_tab("/swap")
+  tab = open_tab(wattle_swap)
   pieces = ["fine", "restring", "unworkable"].map(
     pile => Int(tab.count(css("[aria-pressed=true] .piece-{pile}")))
   )
   expect pieces == [2, 3, 1]
   tab.type("Each job may gain or lose", "1 panel")
-  expect tab.texts(css(".tally"))[0] == "2 fine · 4 to restring · 0 unworkable"
+  expect tab.texts(chosen_tally) == ["2 fine · 4 to restring · 0 unworkable"]
 }
 
 test "a card says why the old strings fail, and draws the new ones" {
-  tab = open_tab("/swap")
+  tab = open_tab(wattle_swap)
   card = ".pile-restring article:first-of-type"
   expect tab.texts(css("{card} .why")) == [
     "String 1 fails with the Wattle 435. On the coldest morning it's over the inverter's 600 V limit, which allows 10 panels.",
@@ -119,7 +123,7 @@ test "a card says why the old strings fail, and draws the new ones" {
 }
 
 test "a job that's left out stays out, after a look at another job" {
-  tab = open_tab("/swap")
+  tab = open_tab(wattle_swap)
   for label in ["Select Linh Nguyen", "Pat O'Brien"] { tab.click(label) }
   tab.back()
   tab.click(css("button", showing: "workable job"))
@@ -130,14 +134,15 @@ test "a job that's left out stays out, after a look at another job" {
 test "whatever has been chosen, the screen is as it was left after Back or a reload" {
   set_time_limit(240s)
   var dice = random.new(each(1, 2))
-  tab = open_tab("/swap")
+  tab = open_with(sample_with_sold([3, 7]), "/swap")
   for _ in 0..8 {
-    match dice.below(7) {
+    match dice.below(8) {
       0 => tab.type("Product to replace", ["Kestrel 5K", "Jarrah 475"][dice.below(2)])
       1 => tab.type("Each job may gain or lose", "{2 + dice.below(4)} panels")
       2 => tab.click(css(".candidate:nth-child({1 + dice.below(3)})"))
       3 => tab.click(css("thead input"))
       4 => tab.click(role(:link, "Swap"))
+      5 => tab.type("Margin for sold jobs", "{dice.below(11)}%")
       else => {
         names = tab.texts(css("tbody tr > :nth-child(2)"))
         tab.click("Select {names[dice.below(names.size)]}")
@@ -240,4 +245,88 @@ test "strings that are suggested on the job's own sheet may use its south face" 
   expect tab.value("Panels wanted") == "14"
   expect tab.texts(css(".suggestion li div"))
     == ["11 panels · North roof · Input A", "3 panels · Back roof · Input B"]
+}
+
+fn order(tab: BrowserTab) -> List<Text> { tab.texts(css(".candidate b")) }
+
+fn chosen(tab: BrowserTab) -> Text { tab.texts(css("h2", showing: "With the")).join(", ") }
+
+test "the replacements are listed best first, and the screen opens on the best" {
+  tab = open_tab("/swap")
+  expect order(tab) == ["Mallee 455", "Mulga 370", "Wattle 435", "Jarrah 475"]
+  expect tab.texts(css(".tally")) == [
+    "5 fine · 1 to restring · 0 unworkable", "5 fine · 1 to restring · 0 unworkable",
+    "2 fine · 3 to restring · 1 unworkable", "3 fine · 1 to restring · 2 unworkable",
+  ]
+  expect chosen(tab) == "With the Mallee 455"
+}
+
+test "once the jobs are sold the order changes, and no leeway matters" {
+  set_time_limit(120s)
+  tab = open_with(sample_with_sold([3, 4, 5, 6, 7, 8]), "/swap")
+  expect chosen(tab) == "With the Mallee 455"
+  for leeway in 0..=5 {
+    tab.visit("/swap?leeway={leeway}")
+    expect order(tab) == ["Mallee 455", "Wattle 435", "Jarrah 475", "Mulga 370"]
+    expect tab.texts(css(".tally")) == [
+      "3 fine · 3 to restring · 0 unworkable", "2 fine · 3 to restring · 1 unworkable",
+      "0 fine · 5 to restring · 1 unworkable", "0 fine · 3 to restring · 3 unworkable",
+    ]
+  }
+}
+
+test "the best is the best for the jobs that the address selects, and for its margin" {
+  set_time_limit(120s)
+  tab = open_with(sample_with_sold([3, 4, 5, 6, 7, 8]), "/")
+  for (address, best) in [
+    ("/swap?skip=4,5,6,7", "Wattle 435"),
+    ("/swap?skip=4,5,6,7&to=5", "Mulga 370"),
+    ("/swap?skip=4,5,6,7,8&margin=1", "Jarrah 475"),
+  ] {
+    tab.visit(address)
+    expect chosen(tab) == "With the {best}"
+  }
+}
+
+test "the screen stays on its replacement when another becomes the best" {
+  set_time_limit(120s)
+  tab = open_with(sample_with_sold([3, 4, 5, 6, 7, 8]), "/swap")
+  (verb, names) = each(
+    ("Select", ["Pat O'Brien", "Eleni Pappas", "Harpreet Singh", "Hall Orchards"]),
+    ("Swap job", ["4", "5", "6", "7"]),
+  )
+  for name in names {
+    wait(1s)
+    tab.click("{verb} {name}")
+  }
+
+  expect order(tab)[0] == "Wattle 435" and chosen(tab) == "With the Mallee 455"
+  tab.type("Margin for sold jobs", "1%")
+  tab.type("Each job may gain or lose", "2 panels")
+  expect order(tab)[0] == "Jarrah 475" and chosen(tab) == "With the Mallee 455"
+  tab.reload()
+  expect order(tab)[0] == "Jarrah 475" and chosen(tab) == "With the Mallee 455"
+}
+
+test "another product opens on its own best, and so does the Swap link" {
+  tab = open_with(sample_with_sold([3, 8]), "/swap?skip=4,5,6,7")
+  expect chosen(tab) == "With the Wattle 435"
+  tab.type("Product to replace", "Jarrah 475")
+  expect order(tab) == ["Mallee 455", "Mulga 370", "Wattle 435", "Banksia 440 Out of stock"]
+  expect chosen(tab) == "With the Mallee 455"
+  tab.click("Mulga 370")
+  tab.click(role(:link, "Swap"))
+  expect chosen(tab) == "With the Mallee 455"
+  tab.click("Jarrah 475")
+  tab.click(role(:link, "Swap"))
+  expect chosen(tab) == "With the Mallee 455"
+}
+
+test "a reload after the last swap doesn't offer its replacement for another product" {
+  tab = open_tab("/swap")
+  tab.click("Swap 6 workable jobs")
+  tab.reload()
+  expect tab.value("Product to replace") == "1"
+  tab.click("Wattle 435")
+  expect tab.is_visible("No quote with strings needs this product.")
 }
