@@ -144,6 +144,13 @@ pub fn Book.quotes_for(self, product: ProductId) -> List<JobNumber> {
   @jobs.keys().filter(number => @jobs[number].awaits(product)).sorted()
 }
 
+// How many of a product are needed by the jobs that are sold and not installed.
+pub fn Book.needed(self, product: ProductId) -> Int {
+  @jobs.values()
+    .filter(job => job.sale is not none and not job.is_installed())
+    .sum(job => job.quantity_of(product))
+}
+
 pub fn Book.customer_named(self, name: Str) -> CustomerId? {
   wanted = unicode.name_key(name)
   @customers.keys().first_where(id => unicode.name_key(@customers[id].name) == wanted)

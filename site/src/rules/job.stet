@@ -32,3 +32,8 @@ pub fn Job.is_installed(self) -> Bool { @installation is not none }
 pub fn Job.awaits(self, product: ProductId) -> Bool {
   not @is_installed() and (@panel == product or @inverter == product)
 }
+
+// How many of a product the job takes, as it's wired now.
+pub fn Job.quantity_of(self, product: ProductId) -> Int {
+  if @panel == product { @design.panel_count() } else if @inverter == product { 1 } else { 0 }
+}

@@ -61,6 +61,18 @@ pub fn Swap.outcomes(self, book: Book, numbers: [JobNumber]) -> List<Outcome> {
   numbers.filter_map(number => @outcome(book, number))
 }
 
+// How many of the new product the workable jobs would take.
+pub fn Swap.quantity_for(self, outcomes: [Outcome]) -> Int {
+  outcomes.sum(outcome => {
+    swapped = @made_in(outcome.job)
+    match outcome.verdict {
+      :fine => swapped.quantity_of(@to)
+      :restring(design) => Job { ..swapped, design }.quantity_of(@to)
+      :unworkable(_) => 0
+    }
+  })
+}
+
 // Only the one product and the strings have changed, and no southerly face has gained a panel. A
 // sold job is within its sale's limits, and any other's panel count is within the leeway.
 spec fn Swap.keeps_the_quote(self, was: Job, now: Job, kit: Kit) -> Bool {

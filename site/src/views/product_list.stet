@@ -8,8 +8,8 @@ import ../rules/products { Inverter, Panel }
 import ../state
 import ./product_forms { InverterForm, PanelForm }
 
-data PanelRow { id: ProductId, panel: Panel }
-data InverterRow { id: ProductId, inverter: Inverter }
+data PanelRow { id: ProductId, panel: Panel, needed: Int }
+data InverterRow { id: ProductId, inverter: Inverter, needed: Int }
 
 pub PanelRow is fields.Fields
 pub InverterRow is fields.Fields
@@ -17,7 +17,12 @@ pub InverterRow is fields.Fields
 view ProductList() at "/products" in Layout {
   <title>"Products"</title>
   <header>
-    <hgroup><h1>"Products"</h1><p>"Datasheet figures, and what the wholesaler has."</p></hgroup>
+    <hgroup>
+      <h1>"Products"</h1>
+      <p>
+        "Datasheet figures, what's needed for jobs that are sold and not installed, and what the wholesaler has."
+      </p>
+    </hgroup>
   </header>
   <Panels/>
   <Inverters/>
@@ -26,7 +31,8 @@ view ProductList() at "/products" in Layout {
 view Panels() {
   var is_adding = false
   var editing: ProductId? = none
-  live rows = state.book.panels.map((id, panel) => PanelRow { id, panel })
+  live rows =
+    state.book.panels.map((id, panel) => PanelRow { id, panel, needed: state.book.needed(id) })
   live columns = [
     column("panel.name", "Panel"),
     column("panel.watts", "Power, W"),
@@ -34,6 +40,7 @@ view Panels() {
     column("panel.vmp", "Vmp, V"),
     column("panel.isc", "Isc, A"),
     column("panel.voc_coefficient", "Voc, %/°C"),
+    column("needed", "Needed"),
     column("panel.is_in_stock", "In stock"),
   ]
   live table = data_table.table(@rows, row => "{row.id}", @columns, default_sort: "panel.name")
@@ -68,13 +75,19 @@ view Panels() {
 view Inverters() {
   var is_adding = false
   var editing: ProductId? = none
-  live rows = state.book.inverters.map((id, inverter) => InverterRow { id, inverter })
+  live rows = state.book.inverters.map((id, inverter) => InverterRow {
+    id,
+    inverter,
+    needed: state.book.needed(id),
+  })
+
   live columns = [
     column("inverter.name", "Inverter"),
     column("inverter.watts", "Power, W"),
     column("inverter.min_volts", "Lowest, V"),
     column("inverter.max_volts", "Highest, V"),
     column("inputs", "Inputs, A", has_data: false),
+    column("needed", "Needed"),
     column("inverter.is_in_stock", "In stock"),
   ]
   live table = data_table.table(@rows, row => "{row.id}", @columns, default_sort: "inverter.name")

@@ -1,7 +1,7 @@
 import json
 import test_tabs { BrowserTab, css, open_tab }
 import ../sample
-import ./steps { fill }
+import ./steps { fill, open_with, sample_with_sold }
 
 with test_tabs
 
@@ -161,4 +161,41 @@ test "two tabs can't give two products one new name" {
   for tab in [first, second] { tab.click("Save") }
   expect first.count(css(".link", text: "Acacia")) == 1
   expect second.texts(css(".field-error")) == [name_taken]
+}
+
+// Each product that any are needed of, and how many.
+fn needed(tab: BrowserTab) -> List<Text> {
+  tab.visit("/products")
+  (names, counts) = (tab.texts(css("tbody .link")), tab.texts(css("tbody tr > :nth-last-child(2)")))
+  expect names.size == 9 and counts.size == 9
+  List.filled_by(9, i => "{counts[i]} {names[i]}").filter(line => not line.starts_with("0 "))
+}
+
+test "what's needed follows the sold jobs through a swap, until they're installed" {
+  set_time_limit(120s)
+  tab = open_with(sample_with_sold([3, 4, 5, 6, 7, 8]), "/")
+  expect needed(tab)
+    == ["105 Banksia 440", "1 Brolga 10K", "3 Kestrel 5K", "1 Kestrel 8K", "1 Wren 3K"]
+  tab.visit("/swap")
+  expect tab.texts(css(".quantity")) == ["The workable jobs would take 103 panels."]
+  tab.click("Swap 6 workable jobs")
+  expect needed(tab)
+    == ["103 Mallee 455", "1 Brolga 10K", "3 Kestrel 5K", "1 Kestrel 8K", "1 Wren 3K"]
+
+  tab.visit("/jobs/3")
+  for label in ["Mark installed", "Lock the record"] { tab.click(label) }
+  expect needed(tab)
+    == ["89 Mallee 455", "1 Brolga 10K", "2 Kestrel 5K", "1 Kestrel 8K", "1 Wren 3K"]
+}
+
+test "nothing is needed for a quote, and a sold job needs what it's wired with now" {
+  tab = open_tab("/")
+  expect needed(tab) == []
+  tab.visit("/jobs/9")
+  for label in ["Mark sold", "Take a panel from string 1"] { tab.click(label) }
+  tab.type("Inverter", "Kestrel 8K")
+  expect needed(tab) == ["13 Jarrah 475", "1 Kestrel 8K"]
+  tab.visit("/jobs/9")
+  tab.click("Remove string 1")
+  expect needed(tab) == ["1 Kestrel 8K"]
 }

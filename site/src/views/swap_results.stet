@@ -6,6 +6,7 @@ import ../rules/ranking { Candidate }
 import ../rules/swap { Outcome, Swap }
 import ../rules/verdict { Verdict }
 import ../state
+import ../wording
 import ./outcome_card { OutcomeCard }
 
 table Pile   | title: Str                | word: Str {
@@ -45,9 +46,18 @@ pub view SwapResults(swap: Swap, numbers: [JobNumber]) {
   live workable = @outcomes
     .filter(outcome => outcome.verdict is not :unworkable(_))
     .map(outcome => outcome.number)
+  live quantity = swap.quantity_for(@outcomes)
+  live total = if state.book.panels.has(swap.to) {
+    wording.panels(@quantity)
+  } else {
+    @quantity.with_noun("inverter", "inverters")
+  }
 
   <div class="row">
-    <h2>"With the {state.book.product_name(swap.to)}"</h2>
+    <hgroup>
+      <h2>"With the {state.book.product_name(swap.to)}"</h2>
+      <p class="quantity">"The workable jobs would take {@total}."</p>
+    </hgroup>
     <button
       class="primary end"
       disabled={@workable.is_empty()}

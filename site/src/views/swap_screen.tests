@@ -330,3 +330,17 @@ test "a reload after the last swap doesn't offer its replacement for another pro
   tab.click("Wattle 435")
   expect tab.is_visible("No quote with strings needs this product.")
 }
+
+test "the total is of the selected jobs that are workable, with their new strings" {
+  tab = open_tab(wattle_swap)
+  total = css(".quantity")
+  expect tab.texts(total) == ["The workable jobs would take 96 panels."]
+  tab.type("Each job may gain or lose", "1 panel")
+  expect tab.texts(total) == ["The workable jobs would take 104 panels."]
+  tab.click("Select Hall Orchards")
+  expect tab.texts(total) == ["The workable jobs would take 75 panels."]
+  tab.type("Product to replace", "Kestrel 5K")
+  expect tab.texts(total) == ["The workable jobs would take 4 inverters."]
+  tab.click("Wren 3K")
+  expect tab.texts(total) == ["The workable jobs would take 0 inverters."]
+}
