@@ -39,6 +39,9 @@ tbody .link { height: auto; white-space: normal; text-align: start }
 section.stack > header { margin: 0 }
 .alert { max-width: none }
 
+/* Without their icons, a quote's four buttons fit on one row of a phone. */
+@media (max-width: 26rem) { .job-actions > button:not(.icon) svg { display: none } }
+
 .form-dialog { width: 36rem }
 .form-dialog .apart { align-self: center; margin-right: auto }
 .pairs { display: grid; grid-template-columns: repeat(2, minmax(0, 1fr)); gap: 0.9rem 1rem; align-items: start }

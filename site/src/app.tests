@@ -1,8 +1,7 @@
 import json
 import test_tabs { css, open_tab }
 import ./rules/book { Book }
-import ./sample
-import ./views/steps { open_with }
+import ./views/steps { open_with, sample_with_sold }
 
 with test_tabs
 
@@ -28,16 +27,16 @@ test "every screen fits a phone" {
 
 test "and so it does when every name is a long code with no spaces" {
   set_time_limit(120s)
-  var text = json.encode(sample.sample_book())
+  var text = json.encode(sample_with_sold([3, 7]))
   for field in [`"name":"`, `"address":"`, `"email":"`, `"notes":"`] {
     text = text.replace(field, "{field}XYZ440N54HL4RBDV/1500V/MC4EVO2/BLACK/")
   }
 
   tab = open_with(json.decode<Book>(text), "/")
   tab.resize(360, 740)
-  for screen in screens {
+  for screen in screens + ["/jobs/3", "/swap?to=5"] {
     tab.visit(screen)
-    expect not tab.overflows_horizontally(css("html, .card, .sky, .candidate"))
+    expect not tab.overflows_horizontally(css("html, .card, .sky, .candidate, .sale"))
   }
 }
 

@@ -1,5 +1,6 @@
 // Every way that the page can change the sample book, for tests of what must be true of them all.
-// A new control that saves belongs here.
+// A new control that saves belongs here. The sample has no sale to replace or cancel, so those two
+// are tried in sale_note.tests.
 import test_tabs { BrowserTab, css }
 import ./steps { fill }
 

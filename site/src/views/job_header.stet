@@ -22,7 +22,7 @@ pub view JobHeader(number: JobNumber, job: Job, kit: Kit) {
       <h1>{@customer?.name else ""}</h1>
       <p>{@particulars.filter(part => not part.is_blank()).join(" · ")}</p>
     </hgroup>
-    <div class="row screen-only">
+    <div class="row screen-only job-actions">
       if not job.is_installed() {
         if job.sale is none {
           <button disabled={job.design.strings.is_empty()} on.click={state.sell(number)}>
