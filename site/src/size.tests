@@ -57,3 +57,42 @@ test "a 100 kW job is swapped without adding to its south face" {
   expect tab.texts(css(".totals dd"))[..2] == ["Passes", "100.80 kW"]
   expect tab.texts(css("figcaption small"))[0] == "54 of 90 places"
 }
+
+test "a hundred sold jobs are ranked, swapped and totalled, in a book of a thousand" {
+  set_time_limit(120s)
+  var large = book_with(List.filled(1000, design_of([16, 12], [(1, 0, 13), (2, 1, 8)])))
+  for number in 1..=1000 { large.sell(JobNumber(number)) }
+  for number in 1..=900 { large.install(JobNumber(number), day) }
+  for i in 0..20 {
+    large.save_panel(none, Panel { ..fixtures.panel, name: "Other {i}", watts: 350 - i })
+  }
+
+  // 24 panels of 350 W make up the 8,400 W that was sold.
+  tab = open_with(large, "/swap")
+  expect tab.texts(css(".quantity")) == ["The workable jobs would take 2,400 panels."]
+  tab.click("Swap 100 workable jobs")
+  tab.visit("/products")
+  expect tab.texts(css(".panels tbody tr:first-child > :nth-child(7)")) == ["2400"]
+}
+
+test "a job that was sold at 100 kW gets there with a smaller panel" {
+  set_time_limit(120s)
+  var design = design_of([90, 90, 80, 70], List.filled_by(12, i => (i / 3 + 1, i / 3, 21)))
+  design.faces[FaceId(1)].direction = :south
+  var large = book_with([design])
+  large.save_inverter(fixtures.inverter_id, Inverter {
+    ..fixtures.inverter,
+    watts: 80_000,
+    max_volts: 1000,
+    inputs: List.filled(6, Input { max_amps: 40, sockets: 3 }),
+  })
+
+  large.sell(1)
+  large.save_panel(none, Panel { ..fixtures.panel, name: "Other", watts: 360 })
+  tab = open_with(large, "/swap")
+  tab.click("Swap job 1")
+  tab.visit("/jobs/1")
+  expect tab.texts(css(".totals dd"))[..2] == ["Passes", "100.80 kW"]
+  expect tab.texts(css(".totals dt"))[1] == "Array of 280 panels"
+  expect tab.texts(css("figcaption small"))[0] == "63 of 90 places"
+}

@@ -146,9 +146,12 @@ pub fn Book.quotes_for(self, product: ProductId) -> List<JobNumber> {
 
 // How many of a product are needed by the jobs that are sold and not installed.
 pub fn Book.needed(self, product: ProductId) -> Int {
-  @jobs.values()
-    .filter(job => job.sale is not none and not job.is_installed())
-    .sum(job => job.quantity_of(product))
+  var count = 0
+  for _, job in @jobs {
+    if job.sale is not none and not job.is_installed() { count += job.quantity_of(product) }
+  }
+
+  count
 }
 
 pub fn Book.customer_named(self, name: Str) -> CustomerId? {
