@@ -17,6 +17,12 @@ fn Swap.made_in(self, job: Job) -> Job {
 }
 
 fn Swap.judge(self, job: Job, kit: Kit) -> Verdict {
+  claim if job.sale is some(sold) {
+    identical(result, verdict.judge_sold(job.design, kit, sold, @margin))
+  } else {
+    identical(result, verdict.judge(job.design, kit, @leeway))
+  }
+
   match job.sale {
     some(sold) => verdict.judge_sold(job.design, kit, sold, @margin)
     none => verdict.judge(job.design, kit, @leeway)
@@ -113,6 +119,13 @@ pub fn Swap.apply(self, edit book: Book, number: JobNumber) -> Bool {
   claim if result {
     book.kit_for(book.jobs[number]) is some(kit)
       and @keeps_the_quote((old book).jobs[number], book.jobs[number], kit)
+  }
+
+  // Whatever the settings and the job's past, a customer gets within a tenth of what they bought.
+  claim if result and (old book).sale_of(number) is some(sold) {
+    bought = sold.panels * sold.panel.watts
+    fitted = panels_in(book.jobs[number]) * book.panels[book.jobs[number].panel].watts
+    bought * 9 <= fitted * 10 <= bought * 11
   }
 
   claim book.differs_only_in(number, old book)
