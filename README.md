@@ -99,20 +99,30 @@ screen draws, or that a call can't panic.
   suggestion passes, fits its face and shares no input with another face is checked on every call,
   and it's proved that none is offered otherwise.
 - **A swap changes one product and the strings, and leaves its job passing.** It's proved that the
-  job keeps its temperatures, limits, faces, details and other product, that its panel count stays
-  within the leeway, and that the other jobs, the products and the customers don't change. That new
-  strings pass rests on the check of each suggestion.
+  job keeps its temperatures, limits, faces, details and other product, that an unsold job's panel
+  count stays within the leeway, and that the other jobs, the products and the customers don't change.
+  That new strings pass rests on the check of each suggestion.
+- **A swap never leaves a sold job further from its sold size than the margin.** Proved from the sale
+  alone, so whatever swaps or edits came before, for one job or several. That the array is within four
+  thirds of the inverter, or the ratio that was sold, is checked of each wiring that the search
+  proposes, and it's proved that no swap saves a sold job above that.
+- **A sale changes only when it's meant to.** It's proved that selling a quote with strings copies its
+  count, names and watts, and that cancelling removes just the sale. It's proved of every other change
+  that a screen makes, and of undoing or redoing it, that no job gains, loses or changes a sale, so a
+  copy isn't sold. Deleting a job takes its own sale, and replacing the book takes them all. Installing
+  is proved to keep a sale, and selling or cancelling to do nothing to an installed job.
 - **A swap never adds a panel to a southerly face.** That's checked of each wiring that the search
   proposes, and it's proved that no other is offered or saved, for one job or several.
 - **A job that's called workable is swapped, with the strings that were offered.** Proved, for one job
   or several, if the book hasn't changed in between, and an unworkable one is left as it was. It's also
-  proved that a job is called fine exactly when its strings pass as they are, that it isn't called
-  unworkable if the swap's search has a suggestion within the leeway, and that if the voltages or the
-  current are blamed, no wiring could pass. That the search misses no wiring is only tested.
+  proved that a job is called fine exactly when its strings pass as they are and keep any sale's limits,
+  that it isn't called unworkable if the swap's search has a suggestion within the leeway, or within
+  those limits if it's sold, and that if the voltages or the current are blamed, no wiring could pass.
+  That the search misses no wiring is only tested.
 - **Installed jobs keep the product figures used at the time.** It's proved that installing copies
   the quote's figures, and that the job is given that copy from then on. It's proved of each change
   that a screen makes, and of undoing or redoing it, that every installed job keeps its figures,
-  conditions, faces and strings. There are three exceptions, along with their Undo and Redo.
+  conditions, faces, strings and sale. There are three exceptions, along with their Undo and Redo.
   Installing or deleting a job reaches that job alone, and replacing the book reaches them all.
 - **A job is removed only after a yes, or by Undo or Redo.** The compiler sees to it that deleting a
   job and replacing the book each have a yes, and that only state.stet saves. It's proved that no other
@@ -123,12 +133,15 @@ screen draws, or that a call can't panic.
 
 These are only tested:
 
-- That the search finds the best wiring, and so that a job which is unworkable for its roof or its
-  panel count really is. It's proved that the search is offered all that each input could take. How it
-  combines those is compared with trying every wiring, on generated roofs: up to three faces with
-  three inputs of up to two sockets or two of up to eight, and up to five small faces with six inputs.
-  On the same roofs, a swap's verdict and nearest count are compared, at every leeway, with the wirings
-  that add nothing to a southerly face. Larger roofs have examples.
+- That the search finds the best wiring, and so that a job which is unworkable for its roof, its panel
+  count or its sold size really is. It's proved that the search is offered all that each input could
+  take. How it combines those is compared with trying every wiring, on generated roofs: up to three
+  faces with three inputs of up to two sockets or two of up to eight, and up to five small faces with
+  six inputs. On the same roofs, a swap's verdict and nearest count are compared, at every leeway, with
+  the wirings that add nothing to a southerly face. So are a sold job's verdict, strings and nearest
+  size, for generated sales at every margin. Larger roofs have examples.
+- The counts on each replacement, their order by name, which one the screen is on, the results' total
+  and what Products says is needed. Only the sort by stock and by those counts is proved.
 - That state.stet saves what the proved code returns, and keeps Undo's steps in order, including in
   two tabs at once. So is that a tab which has missed another's save refuses its next change.
 - All that the screens show and do, including which jobs are selected, the wording, the drawings and
@@ -139,7 +152,7 @@ These are only tested:
 
 A saved book or a backup is checked as it's read, for figures out of range and missing customers or
 products. A string whose face is missing is let in, and fails. Nothing can tell whether someone has
-edited an installed job's figures in the file.
+edited a sale or an installed job's figures in the file.
 
 ## What was decided where the brief is silent
 
@@ -157,7 +170,11 @@ edited an installed job's figures in the file.
 - Selling, selling again and cancelling don't ask first, since Undo takes each back. A job that was
   installed without a sale can't be sold afterwards.
 - The margin is kept in the swap screen's address, as the leeway is. So it survives a reload and Back,
-  and is 5% again when the screen is opened afresh.
+  and is 5% again when the screen is opened afresh. The address also comes to name the product and the
+  replacement that the screen opened on, so a reload stays on both.
+- Replacements that tie are in order of name, ignoring capitals, and with numbers by their value.
+- A sheet's difference from its sale is worked out in watts and then rounded, so it can be 0.01 kW from
+  the difference of the two printed sizes. One of under 5 W reads "less than 0.01 kW".
 - A length that's typed is saved at Enter, or when its field is left. Until then its string is
   "Unchecked", and so is the job's "String check". If the field is left with anything but a whole
   number from 1 to 99, the saved length comes back, with a message that gives that range.
