@@ -11,7 +11,8 @@ which quotes survive each possible replacement. It runs in the browser, with no 
   can be marked as sold, and its sheet then says how far the array is over or under that size.
 - **Swap** tries a replacement on the jobs that you select, and sorts them into fine, needing
   different strings, and unworkable. It totals how many of the replacement the workable jobs would
-  take. Nothing changes until you swap a job.
+  take. An unworkable job's card shows the nearest wiring, if there's one, and an unsold job can be
+  swapped to that. Nothing changes until you swap a job.
 - **Settings** has backups, and empties the sample book, whose products and people are invented.
 
 The book is kept only in this browser, so download a backup now and then. Undo goes back up to 100
@@ -27,8 +28,24 @@ saved over.
 Serve site/dist at the top of a site, with index.html for unknown paths. The page is written in
 Stet, whose pages are experimental, and it has been tried only in Chromium.
 
+## A question for the owner
+
+**Should "Swap to the nearest" be able to take a sold job outside its margin?** Today it can't. The
+button was asked for on every card that gives a nearest, whatever the leeway. But a sold job's nearest is
+always outside the margin, and a swap must never leave it there, nor change its sale. So its card shows
+the wiring, with the button disabled, and says why. If the customer agrees to that size, widen the
+margin, or change the job on its sheet and mark it as sold again.
+
 ## What the owner has decided
 
+- **An unworkable card that gives a nearest shows that wiring,** as one that needs different strings
+  does, under its reasons. Of several wirings of that size, it's the one that a swap would choose. The job
+  is still unworkable in its pile, the tallies, their order and the total, and the button for all the
+  workable jobs leaves it alone.
+- **"Swap to the nearest" gives one unsold job the replacement and the strings on its card,** however
+  many panels it gains or loses, and whatever the leeway. It doesn't ask first, and one Undo takes it
+  back. Its message gives the new count and size. If the swap can't be made, nothing changes, and the
+  page says why.
 - **A sale records what the customer agreed to.** Any quote with strings can be sold, passing or not.
   The sale keeps the panel count, and the names and watts of the panel and inverter, and its size is the
   count times the panel's watts. Until the job is installed it can be cancelled, or replaced by marking
@@ -161,10 +178,13 @@ edited a sale or an installed job's figures in the file.
 - A string has at most 99 panels, even if its voltage would allow more.
 - A face belongs to a job, and is one rectangle. Its panels are all in portrait or all in landscape,
   20 mm apart, so a larger replacement may not fit.
-- A swap keeps an unsold job's panel count, unless you let it gain or lose up to five. Of two counts
-  that are as near, it takes the lower. Any swap may move panels to another of the job's faces that
-  isn't southerly, or a string to another input. It moves as few panels as it can, and then prefers
-  northerly faces, fewer strings, inputs that stay with their faces, and even lengths, in that order.
+- A swap keeps an unsold job's panel count, unless you let it gain or lose up to five, or swap it to the
+  nearest. Of two counts that are as near, it takes the lower. Any swap may move panels to another of the
+  job's faces that isn't southerly, or a string to another input. It moves as few panels as it can, and
+  then prefers northerly faces, fewer strings, inputs that stay with their faces, and even lengths, in
+  that order.
+- If even the smallest wiring is too much for a sold job's inverter, its card gives that wiring's size as
+  the reason. That isn't a nearest, so the card doesn't draw it, and has no button.
 - A quote with no strings is left out of swaps, even if it was sold before they were removed. Such a
   job keeps its sale, and needs its inverter and no panels.
 - Selling, selling again and cancelling don't ask first, since Undo takes each back. A job that was
