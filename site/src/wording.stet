@@ -134,9 +134,9 @@ pub fn explain_obstacle(obstacle: Obstacle, design: Design, kit: Kit) -> Text {
       "One string carries {amps} A, which is more than any input on the {kit.inverter.name} can take."
     }
     :no_room(shortest) => "No roof face has room for the shortest string, of {panels(shortest)}."
-    :too_far(nearest) => "No wiring of {panels(design.panel_count())} fits this roof and inverter. The nearest has {nearest}."
+    :too_far(nearest) => "No wiring of {panels(design.panel_count())} fits this roof and inverter. The nearest has {nearest.panel_count()}."
     :outside_margin(nearest, margin, ceiling) => {
-      size = kilowatts(nearest * kit.panel.watts)
+      size = array_kilowatts(nearest, kit)
       "No wiring within {margin}% of the sold size fits this roof and inverter, whose array may be up to {ceiling} W. The nearest is {size} kW."
     }
     :over_ceiling(fewest, ceiling) => "The smallest wiring that passes has {panels(fewest)}, or {fewest * kit.panel.watts} W, but the array on the {kit.inverter.name} may only be up to {ceiling} W."

@@ -2,6 +2,7 @@ import ./rules/fixtures { design_of }
 import ./rules/roof { Direction }
 
 const plain = design_of([20, 20], [(1, 0, 7), (1, 1, 6)])
+const eleven = design_of([20, 20], [(1, 0, 11)])
 
 fn limited_to(volts: Int) -> Design {
   var limited = copy plain
@@ -39,11 +40,11 @@ test "each obstacle is explained with its own figures" {
     ),
     (Obstacle.no_room(4), "No roof face has room for the shortest string, of 4 panels."),
     (
-      Obstacle.too_far(11),
+      Obstacle.too_far(eleven),
       "No wiring of 13 panels fits this roof and inverter. The nearest has 11.",
     ),
     (
-      Obstacle.outside_margin(11, 4, 6666),
+      Obstacle.outside_margin(eleven, 4, 6666),
       "No wiring within 4% of the sold size fits this roof and inverter, whose array may be up to 6666 W. The nearest is 4.40 kW.",
     ),
     (
@@ -61,8 +62,8 @@ test "a swap's card names the southerly faces, if it blames the roof or the size
   note = " A swap adds no panels to the south-east face (Face 4) or the south face (Face 5) or the south-west face (Face 6)."
   (obstacle, added) = each(
     (Obstacle.no_room(4), note),
-    (Obstacle.too_far(11), note),
-    (Obstacle.outside_margin(11, 4, 6666), note),
+    (Obstacle.too_far(eleven), note),
+    (Obstacle.outside_margin(eleven, 4, 6666), note),
     (Obstacle.over_ceiling(4, 1333), ""),
     (Obstacle.no_length(4, 2), ""),
     (Obstacle.too_long(118), ""),

@@ -147,7 +147,7 @@ fn adds_to_the_south(wiring: Design, quoted: Design) -> Bool {
 }
 
 // A swap gets the best wiring that adds nothing to a southerly face. It's unworkable just if none
-// of those is within the leeway, and then its nearest count is the best one's.
+// of those is within the leeway, and then the best one is its nearest.
 fn expect_the_best_swap(quoted: Design, kit: Kit, wirings: [Design]) {
   wanted = quoted.panel_count()
   best = wirings
@@ -162,8 +162,10 @@ fn expect_the_best_swap(quoted: Design, kit: Kit, wirings: [Design]) {
         expect not adds_to_the_south(found, quoted)
         expect best is some(ranks) and ranks[0] <= leeway and ranks == rank(found, quoted, wanted)
       }
-      :unworkable(:too_far(nearest)) =>
-        expect best is some(ranks) and ranks[0] > leeway and ranks[1] == nearest
+      :unworkable(:too_far(nearest)) => {
+        expect nearest.all_pass(kit) and not adds_to_the_south(nearest, quoted)
+        expect best is some(ranks) and ranks[0] > leeway and ranks == rank(nearest, quoted, wanted)
+      }
       :unworkable(_) => expect best is none
     }
   }
@@ -230,8 +232,12 @@ fn expect_its_verdicts(quoted: Design, kit: Kit, sold: Sale, best_by_size: Map<I
         expect found.all_pass(kit) and not adds_to_the_south(found, quoted)
         expect allowed.first() is some(size) and rank(found, quoted, 0) == best_by_size[size]
       }
-      :unworkable(:outside_margin(nearest, _, _)) =>
-        expect allowed.is_empty() and sizes.first() == nearest * kit.panel.watts
+      :unworkable(:outside_margin(nearest, _, _)) => {
+        expect allowed.is_empty()
+          and nearest.all_pass(kit)
+          and not adds_to_the_south(nearest, quoted)
+        expect sizes.first() is some(size) and rank(nearest, quoted, 0) == best_by_size[size]
+      }
       :unworkable(:over_ceiling(fewest, _)) =>
         expect sizes.is_empty() and best_by_size.keys().min() == fewest * kit.panel.watts
       :unworkable(_) => expect best_by_size.is_empty()

@@ -15,10 +15,18 @@ pub type Obstacle =
   | too_long(shortest: Int)
   | too_much_current
   | no_room(shortest: Int)
-  | too_far(nearest: Int)
-  // These are a sold job's. `nearest` and `fewest` count panels, and `ceiling` is in watts.
-  | outside_margin(nearest: Int, margin: Margin, ceiling: Int)
+  | too_far(nearest: Design)
+  // These are a sold job's. `fewest` counts panels, and `ceiling` is in watts.
+  | outside_margin(nearest: Design, margin: Margin, ceiling: Int)
   | over_ceiling(fewest: Int, ceiling: Int)
+
+// The wiring that an unworkable job would get, but for its leeway or its margin.
+pub fn Verdict.nearest(self) -> Design? {
+  match self {
+    :unworkable(:too_far(nearest)) | :unworkable(:outside_margin(nearest, _, _)) => nearest
+    else => none
+  }
+}
 
 // Judges a job that isn't sold. `kit` has the new products.
 pub fn judge(design: Design, kit: Kit, leeway: Leeway) -> Verdict {
@@ -28,6 +36,12 @@ pub fn judge(design: Design, kit: Kit, leeway: Leeway) -> Verdict {
       and identical(suggested, Design { ..design, strings: suggested.strings })
       and -leeway <= suggested.panel_count() - design.panel_count() <= leeway
       and suggested.spares_the_south(design)
+  }
+
+  claim if result.nearest() is some(nearest) {
+    nearest.all_pass(kit)
+      and identical(nearest, Design { ..design, strings: nearest.strings })
+      and nearest.spares_the_south(design)
   }
 
   // A job isn't given up if the search has a suggestion within the leeway.
@@ -42,8 +56,7 @@ pub fn judge(design: Design, kit: Kit, leeway: Leeway) -> Verdict {
   wanted = design.panel_count()
   suggested = planner.suggest(design, kit, :panels(wanted), :swap)
     else return :unworkable(obstacle(design, kit))
-  nearest = suggested.panel_count()
-  if (nearest - wanted).abs() > leeway { return :unworkable(:too_far(nearest)) }
+  if (suggested.panel_count() - wanted).abs() > leeway { return :unworkable(:too_far(suggested)) }
   :restring(suggested)
 }
 
@@ -55,6 +68,15 @@ pub fn judge_sold(design: Design, kit: Kit, sale: Sale, margin: Margin) -> Verdi
       and identical(suggested, Design { ..design, strings: suggested.strings })
       and sale.allows(suggested, kit, margin)
       and suggested.spares_the_south(design)
+  }
+
+  // The nearest keeps every limit but the margin, which it always breaks.
+  claim if result.nearest() is some(nearest) {
+    nearest.all_pass(kit)
+      and identical(nearest, Design { ..design, strings: nearest.strings })
+      and nearest.spares_the_south(design)
+      and sale.ratio_allows(nearest.panel_count() * kit.panel.watts, kit.inverter)
+      and not sale.margin_allows(nearest.panel_count() * kit.panel.watts, margin)
   }
 
   // A job isn't given up if the search has a suggestion that keeps the limits.
@@ -71,9 +93,9 @@ pub fn judge_sold(design: Design, kit: Kit, sale: Sale, margin: Margin) -> Verdi
   if design.all_pass(kit) and sale.is_near(present, margin) and present <= ceiling { return :fine }
 
   if planner.suggest(design, kit, :watts(sale.watts(), ceiling), :swap) is some(suggested) {
-    nearest = suggested.panel_count()
-    if sale.is_near(nearest * kit.panel.watts, margin) { return :restring(suggested) }
-    return :unworkable(:outside_margin(nearest, margin, ceiling))
+    watts = suggested.panel_count() * kit.panel.watts
+    if sale.is_near(watts, margin) { return :restring(suggested) }
+    return :unworkable(:outside_margin(suggested, margin, ceiling))
   }
 
   // The ceiling is to blame if there's any wiring without it.

@@ -17,15 +17,15 @@ test "a job with a spare input is restrung with all of its panels" {
 
 test "the leeway decides whether a job may lose a panel" {
   design = design_of([13, 8], [(1, 0, 13), (2, 1, 8)])
-  expect judge(design, high_volts, 0) == :unworkable(:too_far(20))
-  expect judge(design, high_volts, 1)
-    == :restring(design_of([13, 8], [(1, 0, 6), (1, 0, 6), (2, 1, 8)]))
+  twenty = design_of([13, 8], [(1, 0, 6), (1, 0, 6), (2, 1, 8)])
+  expect judge(design, high_volts, 0) == :unworkable(:too_far(twenty))
+  expect judge(design, high_volts, 1) == :restring(twenty)
 }
 
 test "or gain one" {
   design = design_of([9], [(1, 0, 4)])
   low_volts = kit_with(Panel { ..panel, vmp: 25 })
-  expect judge(design, low_volts, 0) == :unworkable(:too_far(5))
+  expect judge(design, low_volts, 0) == :unworkable(:too_far(design_of([9], [(1, 0, 5)])))
   expect judge(design, low_volts, 1) == :restring(design_of([9], [(1, 0, 5)]))
 }
 
@@ -59,7 +59,7 @@ test "a sold job may be exactly at its margin, over or under, and no further" {
   full = design_of([10], [(1, 0, 10)])
   expect judge_sold(full, with_power(each(380, 420)), sale_of(10), 5) == :fine
   expect judge_sold(full, with_power(379), sale_of(10), 5)
-    == :unworkable(:outside_margin(10, 5, 6666))
+    == :unworkable(:outside_margin(full, 5, 6666))
   expect judge_sold(full, with_power(423), sale_of(10), 5)
     == :restring(design_of([10], [(1, 0, 9)]))
 }
@@ -80,7 +80,7 @@ test "a sold job may be exactly four thirds of its inverter, or at the ratio tha
 
   kit.inverter.watts = rating - 1
   expect judge_sold(design, kit, sale_of(sold), 0) is :unworkable(:outside_margin(nearest, _, _))
-    and nearest == count - 1
+    and nearest.panel_count() == count - 1
 }
 
 test "a sold job with no size at all blames the inverter's rating only if that's the cause" {
