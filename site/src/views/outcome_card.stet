@@ -8,7 +8,9 @@ import ./roof_drawing { FaceDrawing }
 
 pub view OutcomeCard(swap: Swap, outcome: Outcome, on.swap) {
   (was, kit) = (outcome.job.design, outcome.after)
-  now = if outcome.verdict is :restring(suggested) { suggested } else { was }
+  nearest = outcome.verdict.nearest()
+  now = if outcome.verdict is :restring(suggested) { suggested } else { nearest else was }
+  is_workable = outcome.verdict is not :unworkable(_)
   customer = state.book.customers.get(outcome.job.details.customer)?.name else ""
 
   <article class="card stack outcome">
@@ -16,6 +18,7 @@ pub view OutcomeCard(swap: Swap, outcome: Outcome, on.swap) {
       <a href="/jobs/{outcome.number}">{customer}</a>
       <small>"Job {outcome.number} · {outcome.job.details.address}"</small>
     </div>
+    if nearest is not none { <b class="danger only-nearest">"Only the nearest wiring"</b> }
     <div class="roofs">
       for id, face in now.faces key id {
         <div style.flex-basis="{F64(face.width) * 1.3}rem">
@@ -34,7 +37,8 @@ pub view OutcomeCard(swap: Swap, outcome: Outcome, on.swap) {
     }
     if outcome.verdict is :unworkable(obstacle) {
       <p class="obstacle">{wording.explain_unworkable(obstacle, was, kit)}</p>
-    } else {
+    }
+    if is_workable or nearest is not none {
       <dl class="facts">
         for id, face in now.faces key id {
           <Change
@@ -54,6 +58,8 @@ pub view OutcomeCard(swap: Swap, outcome: Outcome, on.swap) {
       if wording.oversize_note(now, kit) is some(note) {
         <small class="warning oversize">{note}</small>
       }
+    }
+    if is_workable {
       <button class="small" aria-label="Swap job {outcome.number}" on.click={on.swap()}>
         "Swap this job"
       </button>

@@ -1,29 +1,17 @@
 // What a job's card says, mostly when the job is sold.
 import test_tabs { BrowserTab, css, open_tab }
-import ./steps { open_with, sample_with_sold, set_power }
+import ./steps { on_card, open_with, sample_with_sold, set_power, try_panel, try_swap }
 
 with test_tabs
 
 const piles: List<Text> = ["fine", "restring", "unworkable"]
 const outside_margin = "which is outside the 5% margin."
 
-fn try_swap(tab: BrowserTab, from: Str, to: Str) {
-  tab.visit("/swap")
-  tab.type("Product to replace", from)
-  tab.click(to)
-}
-
-fn try_panel(tab: BrowserTab, to: Str) { try_swap(tab, "Banksia 440 (out of stock)", to) }
-
-fn on_card(tab: BrowserTab, number: Int, part: Str) -> List<Text> {
-  tab.texts(css(".outcome:has(a[href='/jobs/{number}']) {part}"))
-}
-
 // The job's pile, and then its faces' wiring and its array, or else why it's unworkable.
 fn verdict_on(tab: BrowserTab, number: Int) -> List<Text> {
   pile = piles.filter(name => tab.is_visible(css(".pile-{name} a[href='/jobs/{number}']")))
+  if pile == ["unworkable"] { return pile + on_card(tab, number, ".obstacle") }
   facts = on_card(tab, number, "dd")
-  if facts.is_empty() { return pile + on_card(tab, number, ".obstacle") }
   pile + facts[..facts.size - 3] + facts[facts.size - 1..]
 }
 

@@ -27,6 +27,18 @@ pub fn sample_with_sold(numbers: [Int]) -> Book {
   made
 }
 
+pub fn try_swap(tab: BrowserTab, from: Str, to: Str) {
+  tab.visit("/swap")
+  tab.type("Product to replace", from)
+  tab.click(to)
+}
+
+pub fn try_panel(tab: BrowserTab, to: Str) { try_swap(tab, "Banksia 440 (out of stock)", to) }
+
+pub fn on_card(tab: BrowserTab, number: Int, part: Str) -> List<Text> {
+  tab.texts(css(".outcome:has(a[href='/jobs/{number}']) {part}"))
+}
+
 pub fn set_power(tab: BrowserTab, panel: Str, watts: Int) {
   tab.visit("/products")
   tab.click(panel)

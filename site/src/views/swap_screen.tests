@@ -66,8 +66,12 @@ test "an inverter can be swapped too, and an oversized array is pointed out" {
   expect piles(tab) == ["", "", "Linh Nguyen, Pat O'Brien, Josie Tran, Col Whitlock"]
   expect tab.is_disabled("Swap 0 workable jobs")
   tab.type("Each job may gain or lose", "3 panels")
-  expect tab.texts(css(".oversize"))
+  expect tab.texts(css(".pile-restring .oversize"))
     == ["The array is 157% of the inverter's rating, over the usual 133%."]
+
+  // Two of the unworkable jobs have a nearest of 10 panels.
+  expect tab.texts(css(":is(.pile-fine, .pile-unworkable) .oversize"))
+    == List.filled(2, Text("The array is 142% of the inverter's rating, over the usual 133%."))
 }
 
 test "a link to a product that has gone falls back to one that's there" {
@@ -119,6 +123,9 @@ test "a card says why the old strings fail, and draws the new ones" {
     "String 1 fails with the Wattle 435. On the coldest morning it's over the inverter's 600 V limit, which allows 10 panels.",
   ]
   expect tab.count(css("{card} .wire-2 .module")) == 7 and tab.count(css("{card} .failing")) == 0
+
+  // A job with no nearest has nothing to draw but its failing strings.
+  tab.click("Jarrah 475")
   expect tab.count(css(".pile-unworkable .failing .module")) == 9
 }
 
