@@ -79,18 +79,22 @@ pub fn Swap.quantity_for(self, outcomes: [Outcome]) -> Int {
   })
 }
 
-// Only the one product and the strings have changed, and no southerly face has gained a panel. A
-// sold job is within its sale's limits, and any other's panel count is within the leeway.
-spec fn Swap.keeps_the_quote(self, was: Job, now: Job, kit: Kit) -> Bool {
+// Only the one product and the strings have changed, and no southerly face has gained a panel.
+spec fn Swap.keeps_the_site(self, was: Job, now: Job) -> Bool {
   design = Design { ..was.design, strings: now.design.strings }
   has_new_panel = was.panel == @from and identical(now, Job { ..was, panel: @to, design })
   has_new_inverter = was.inverter == @from and identical(now, Job { ..was, inverter: @to, design })
+  (has_new_panel or has_new_inverter) and now.design.spares_the_south(was.design)
+}
+
+// A sold job is also within its sale's limits, and any other's panel count is within the leeway.
+spec fn Swap.keeps_the_quote(self, was: Job, now: Job, kit: Kit) -> Bool {
   keeps_its_size = match was.sale {
     some(sold) => sold.allows(now.design, kit, @margin)
     none => -@leeway <= panels_in(now) - panels_in(was) <= @leeway
   }
 
-  (has_new_panel or has_new_inverter) and keeps_its_size and now.design.spares_the_south(was.design)
+  @keeps_the_site(was, now) and keeps_its_size
 }
 
 spec fn panels_in(job: Job) -> Int { job.design.strings.values().sum(string => string.panels) }
@@ -141,6 +145,47 @@ pub fn Swap.apply(self, edit book: Book, number: JobNumber) -> Bool {
 
   swapped = @made_in(outcome.job)
   book.requote(number, swapped.panel, swapped.inverter, design)
+  true
+}
+
+// Gives an unworkable job the nearest wiring that its card showed, whatever the leeway, and returns
+// whether it did. A sold job is refused, since its nearest is outside the margin.
+pub fn Swap.apply_nearest(self, edit book: Book, shown: Outcome) -> Bool {
+  spec number = shown.number
+  claim result
+    == (@outcome(old book, number) is some(outcome)
+      and outcome == shown
+      and outcome.verdict.nearest() is not none
+      and outcome.job.sale is none)
+
+  // The job gets the new product and the wiring that was shown, which passes.
+  claim if result {
+    book.jobs.get(number) is some(job)
+      and job.awaits(@to)
+      and shown.verdict.nearest() is some(nearest)
+      and job.design.strings == nearest.strings
+      and book.kit_for(job) is some(kit)
+      and job.design.all_pass(kit)
+      and @keeps_the_site((old book).jobs[number], job)
+  } else {
+    identical(book, old book)
+  }
+
+  // Whatever was shown, it takes nothing from a customer who has bought a system or had it fitted.
+  claim every other, was in old book.jobs {
+    if was.sale is not none or was.installation is not none { identical(book.jobs[other], was) }
+  }
+
+  claim book.differs_only_in(number, old book)
+  claim keeps_installed(old book, book) and keeps_installed(book, old book)
+  claim keeps_sales(old book, book)
+
+  outcome = @outcome(book, shown.number) else return false
+  if outcome != shown or outcome.job.sale is not none { return false }
+  nearest = outcome.verdict.nearest() else return false
+
+  swapped = @made_in(outcome.job)
+  book.requote(shown.number, swapped.panel, swapped.inverter, nearest)
   true
 }
 

@@ -59,6 +59,59 @@ test "a sold job ignores the leeway, and an unsold one the margin" {
   expect book.jobs.values().map(job => job.panel == to) == [margin == 10, leeway == 5]
 }
 
+// With this a string has just 7.
+const seven_only = Panel { ..fixtures.panel, name: "Other", voc: 79.2, vmp: 18 }
+
+fn card_of(swap: Swap, book: Book, number: JobNumber) -> Outcome {
+  swap.outcome(book, number) else panic("the job is a quote that needs the old product")
+}
+
+test "only an unworkable job is swapped to its nearest, however many panels it gains or loses" {
+  (leeway, panels) = (each(0..=5), each(1..=13))
+  quoted = design_of([13], [(1, 0, panels)])
+  var book = book_with([quoted, quoted])
+  to = book.save_panel(none, seven_only)
+  (swap, before) = (Swap { from: panel_id, to, leeway, margin: 5 }, copy book)
+
+  is_unworkable = (panels - 7).abs() > leeway
+  expect swap.apply_nearest(edit book, card_of(swap, before, 1)) == is_unworkable
+  nearest = Job { ..before.jobs[1], panel: to, design: design_of([13], [(1, 0, 7)]) }
+  expect book.jobs.values()
+    == [if is_unworkable { nearest } else { before.jobs[1] }, before.jobs[2]]
+}
+
+test "a sold job isn't swapped to its nearest, and nor is a job that has none" {
+  var book = book_with([design_of([13], [(1, 0, 12)]), design_of([6], [(1, 0, 6)])])
+  book.sell(1)
+  to = book.save_panel(none, seven_only)
+  (swap, before) = (Swap { from: panel_id, to, leeway: 5, margin: each(0, 10) }, copy book)
+
+  shown = card_of(swap, book, JobNumber(each(1, 2)))
+  expect shown.verdict is :unworkable(_)
+    and (shown.verdict.nearest() is none) == (shown.number == 2)
+  expect not swap.apply_nearest(edit book, shown) and book == before
+}
+
+type Meanwhile = sold | installed | deleted | warmer | rerated | swapped
+
+test "a card that's out of date swaps nothing" {
+  var book = book_with([design_of([13], [(1, 0, 12)])])
+  to = book.save_panel(none, seven_only)
+  swap = Swap { from: panel_id, to, leeway: 0, margin: 5 }
+  shown = card_of(swap, book, 1)
+  match Meanwhile.all[each(0..Meanwhile.all.size)] {
+    :sold => book.sell(1)
+    :installed => book.install(1, day)
+    :deleted => book.remove_job(1)
+    :warmer => book.redesign(1, (edit design) => design.conditions.hottest = 60)
+    :rerated => book.save_panel(to, Panel { ..seven_only, watts: 390 })
+    :swapped => expect swap.apply_nearest(edit book, shown)
+  }
+
+  before = copy book
+  expect not swap.apply_nearest(edit book, shown) and book == before
+}
+
 type Power = Int where 330 <= it <= 480
 type Edit = Int where 4 <= it <= 13
 
