@@ -6,14 +6,9 @@ import ./rules/fixtures { day }
 import ./rules/job { ProductId }
 import ./rules/products { Hundredths, Panel }
 import ./views/errands
-import ./views/steps { fill, open_with }
+import ./views/steps { fill, open_with, saved_in }
 
 with test_tabs
-
-fn saved_in(tab: BrowserTab) -> Book {
-  text = tab.stored(:unsent, "book") else return sample.sample_book()
-  json.try_decode<Book>(text) else panic("the page saved a book that can't be read")
-}
 
 // A tab that's frozen in the background doesn't hear of another tab's writes.
 fn install_unheard(tab: BrowserTab, number: JobNumber) -> Book {

@@ -2,7 +2,7 @@
 import ./rules/design { Design, FaceId, Fault, PanelString, max_length }
 import ./rules/electrics { ExactAmps, ExactVolts, Tenths }
 import ./rules/products { Hundredths, Kit }
-import ./rules/sale { Margin, Sale }
+import ./rules/sale { Margin, Sale, max_margin }
 import ./rules/verdict { Obstacle }
 
 pub fn kilowatts(watts: Int) -> Hundredths { Hundredths.units((watts + 5) / 10) }
@@ -155,6 +155,17 @@ pub fn explain_unworkable(obstacle: Obstacle, design: Design, kit: Kit) -> Text 
   } else {
     reason
   }
+}
+
+// Says why a sold job can't be swapped to its nearest, and how it could get that size.
+pub fn explain_sold_nearest(nearest: Design, kit: Kit, sale: Sale) -> Text {
+  way = if sale.is_near(nearest.panel_count() * kit.panel.watts, max_margin) {
+    "widen the margin"
+  } else {
+    "change the job on its sheet and mark it as sold again"
+  }
+
+  "A swap can't take a sold job outside its margin. If the customer agrees to this size, {way}."
 }
 
 // The limits that a sold job's present strings would break with the new kit, if they'd pass.

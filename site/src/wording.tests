@@ -74,6 +74,14 @@ test "a swap's card names the southerly faces, if it blames the roof or the size
   expect explain_unworkable(obstacle, plain, kit) == explain_obstacle(obstacle, plain, kit)
 }
 
+test "a wider margin is suggested only if the widest would allow a sold job's nearest" {
+  sold = Sale.of(design_of([20], [(1, 0, 11)]), fixtures.kit) else panic("it has a string")
+  (watts, would_do) = each((359, false), (360, true), (440, true), (441, false))
+  var kit = copy fixtures.kit
+  kit.panel.watts = watts
+  expect explain_sold_nearest(eleven, kit, sold).ends_with("widen the margin.") == would_do
+}
+
 test "an array is pointed out only once it's over four thirds of its inverter" {
   var kit = copy fixtures.kit
   kit.inverter.watts = 3900

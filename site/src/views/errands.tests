@@ -2,7 +2,7 @@
 // A new control that saves belongs here. The sample has no sale to replace or cancel, so those two
 // are tried in sale_note.tests.
 import test_tabs { BrowserTab, css }
-import ./steps { fill }
+import ./steps { fill, wattle_swap }
 
 pub type Move = click(Text) | enter(Text, Text) | fill(Text, Text)
 
@@ -62,6 +62,7 @@ const presses: List<Errand> = [
   errand("/products", [:click("Wattle 435 is in stock")]),
   errand("/products", [:click("Mulga 370"), :click("Delete")]),
   errand("/swap", [:click("Swap job 4")]),
+  errand(wattle_swap, [:click("Swap to the nearest for job 6")]),
   errand("/settings", [:click("Empty the book"), :click("Replace")]),
 ]
 

@@ -1,10 +1,31 @@
-// The nearest wiring on an unworkable job's card.
+// The nearest wiring on an unworkable job's card, and the button that swaps to it.
+import json
 import test_tabs { BrowserTab, css, open_tab }
-import ./steps { on_card, open_with, sample_with_sold, try_panel, try_swap, wattle_swap }
+import ../rules/job { JobNumber }
+import ../sample
+import ../wording
+import ./steps { on_card, open_with, sample_with_sold, saved_in, try_panel, try_swap, wattle_swap }
 
 with test_tabs
 
+const held = "A swap can't take a sold job outside its margin. If the customer agrees to this size,"
+
 fn unworkable(tab: BrowserTab) -> List<Text> { tab.texts(css(".pile-unworkable a")) }
+
+fn button_for(number: Int) -> Text { "Swap to the nearest for job {number}" }
+
+// The saved job's panel and inverter, and then each face's strings.
+fn saved_job(tab: BrowserTab, number: JobNumber) -> List<Text> {
+  book = saved_in(tab)
+  job = book.jobs[number]
+  [job.panel, job.inverter].map(id => book.product_name(id))
+    + job.design.faces.keys().map(face => wording.face_wiring(job.design, face))
+}
+
+fn changed_jobs(tab: BrowserTab) -> List<Int> {
+  (was, now) = (sample.sample_book().jobs, saved_in(tab).jobs)
+  was.keys().filter(number => now[number] != was[number]).map(number => Int(number))
+}
 
 fn turn_face(tab: BrowserTab, name: Str, facing: Str) {
   tab.click("Edit {name}")
@@ -46,7 +67,7 @@ test "the nearest is the wiring that more leeway would give, and some cards have
     "10.12 kW → 9.98 kW",
   ]
   expect unworkable(tab) == ["Eleni Pappas", "Harpreet Singh"]
-  expect on_card(tab, 5, "dd") == nearest
+  expect on_card(tab, 5, "dd") == nearest and on_card(tab, 5, "button") == ["Swap to the nearest"]
   expect on_card(tab, 6, ":is(.only-nearest, .obstacle, dd, button)")
     == ["One string carries 17.75 A, which is more than any input on the Wren 3K can take."]
 
@@ -67,6 +88,14 @@ test "an inverter's nearest may empty faces, and warns of an oversized array" {
   ]
   expect on_card(tab, 5, ".oversize")
     == ["The array is 157% of the inverter's rating, over the usual 133%."]
+
+  tab.click(button_for(5))
+  expect tab.has_text(css(".toast"), "Swapped job 5 to the Wren 3K, with 11 panels, 4.84 kW.")
+  expect saved_job(tab, 5) == ["Banksia 440", "Wren 3K", "11 (A)", "none", "none"]
+  expect tab.texts(css("[aria-pressed=true] b")) == ["Wren 3K"]
+  expect tab.value("Each job may gain or lose") == "5"
+  tab.visit("/jobs/5")
+  expect tab.texts(css(".totals dd"))[..2] == ["Passes", "4.84 kW"]
 }
 
 test "the nearest adds no panels to a southerly face" {
@@ -80,9 +109,11 @@ test "the nearest adds no panels to a southerly face" {
   try_swap(tab, "Kestrel 8K", "Kestrel 5K")
   expect on_card(tab, 5, "dd")
     == ["12 (A)", "6 (B)", "5 (C) → none", "508.3 V", "23 → 18", "10.12 kW → 7.92 kW"]
+  tab.click(button_for(5))
+  expect saved_job(tab, 5) == ["Banksia 440", "Kestrel 5K", "12 (A)", "6 (B)", "none"]
 }
 
-test "a sold job's card shows its nearest too" {
+test "a sold job's card shows its nearest too, but only a wider margin lets it be swapped" {
   set_time_limit(120s)
   tab = open_with(sample_with_sold([7]), "/")
   try_panel(tab, "Mulga 370")
@@ -93,4 +124,61 @@ test "a sold job's card shows its nearest too" {
   // At -9 °C the old panel gives 42.749 V, and the new one 44.3765 V.
   expect on_card(tab, 7, "dd")
     == ["20 (A) → 22 (A)", "9 (B) → 10 (B)", "855.0 V → 976.3 V", "29 → 32", "12.76 kW → 11.84 kW"]
+  expect tab.is_disabled(button_for(7))
+  expect on_card(tab, 7, ".held") == ["{held} widen the margin."]
+  tab.type("Margin for sold jobs", "8%")
+  expect on_card(tab, 7, ":is(button, .held)") == ["Swap this job"]
+}
+
+test "a sold job that no margin would allow is held, beside an unsold one that isn't" {
+  set_time_limit(120s)
+  tab = open_with(sample_with_sold([3]), "/")
+  try_swap(tab, "Kestrel 5K", "Wren 3K")
+  expect tab.is_disabled(button_for(3)) and not tab.is_disabled(button_for(8))
+  expect tab.texts(css(".held"))
+    == ["{held} change the job on its sheet and mark it as sold again."]
+}
+
+test "a swap to the nearest changes that job alone, in one step, and the screen stays put" {
+  set_time_limit(120s)
+  tab = open_tab("{wattle_swap}&margin=3&skip=8")
+  (address, card) = (tab.address(), on_card(tab, 6, "dd"))
+  tab.click(button_for(6))
+  expect tab.has_text(css(".toast"), "Swapped job 6 to the Wattle 435, with 8 panels, 3.48 kW.")
+  expect unworkable(tab) == [] and tab.count(css(".outcome")) == 4
+  expect tab.address() == address and tab.is_visible("With the Wattle 435")
+  expect saved_job(tab, 6) == ["Wattle 435", "Wren 3K", "8 (A)"] and changed_jobs(tab) == [6]
+
+  swapped = saved_in(tab)
+  tab.click("Undo")
+  expect saved_in(tab) == sample.sample_book() and on_card(tab, 6, "dd") == card
+  tab.click("Redo")
+  expect saved_in(tab) == swapped
+  tab.visit("/jobs/6")
+  expect tab.texts(css(".totals dd"))[..2] == ["Passes", "3.48 kW"]
+}
+
+test "when no job is workable, each that has a nearest can be swapped by itself" {
+  set_time_limit(120s)
+  tab = open_tab("/")
+  try_swap(tab, "Kestrel 5K", "Wren 3K")
+  expect unworkable(tab).size == 4 and tab.is_disabled("Swap 0 workable jobs")
+  expect tab.texts(css(".quantity")) == ["The workable jobs would take 0 inverters."]
+  expect [3, 4, 8, 9].map(number => on_card(tab, number, "button").size) == [1, 1, 1, 0]
+  expect [3, 4, 8].map(number => on_card(tab, number, "dd:nth-last-of-type(2)")[0])
+    == ["15 → 10", "14 → 11", "15 → 10"]
+
+  // Job 8's card takes the place of job 4's, and mustn't take the second press.
+  tab.double_click(button_for(4))
+  expect saved_job(tab, 4) == ["Banksia 440", "Wren 3K", "11 (A)"] and changed_jobs(tab) == [4]
+}
+
+test "a job that another tab has just sold isn't swapped to its nearest, and the page says why" {
+  tab = open_tab(wattle_swap)
+  theirs = sample_with_sold([6])
+  tab.store(:unsent, "book", json.encode(theirs), is_heard: false)
+  tab.click(button_for(6))
+  expect saved_in(tab) == theirs and not tab.has_text(css("body"), "Swapped job")
+  expect tab.has_text(css("body"), "Another tab has changed the book")
+  expect tab.is_disabled(button_for(6))
 }

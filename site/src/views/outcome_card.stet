@@ -6,7 +6,7 @@ import ../state
 import ../wording
 import ./roof_drawing { FaceDrawing }
 
-pub view OutcomeCard(swap: Swap, outcome: Outcome, on.swap) {
+pub view OutcomeCard(swap: Swap, outcome: Outcome, on.swap, on.swap_to_nearest) {
   (was, kit) = (outcome.job.design, outcome.after)
   nearest = outcome.verdict.nearest()
   now = if outcome.verdict is :restring(suggested) { suggested } else { nearest else was }
@@ -63,6 +63,18 @@ pub view OutcomeCard(swap: Swap, outcome: Outcome, on.swap) {
       <button class="small" aria-label="Swap job {outcome.number}" on.click={on.swap()}>
         "Swap this job"
       </button>
+    } else if nearest is not none {
+      <button
+        class="small"
+        aria-label="Swap to the nearest for job {outcome.number}"
+        disabled={outcome.job.sale is not none}
+        on.click={on.swap_to_nearest()}
+      >
+        "Swap to the nearest"
+      </button>
+      if outcome.job.sale is some(sale) {
+        <small class="muted held">{wording.explain_sold_nearest(now, kit, sale)}</small>
+      }
     }
   </article>
 }

@@ -15,6 +15,11 @@ pub fn open_with(saved: Book, address: Str) -> BrowserTab {
   tab
 }
 
+pub fn saved_in(tab: BrowserTab) -> Book {
+  text = tab.stored(:unsent, "book") else return sample.sample_book()
+  json.try_decode<Book>(text) else panic("the page saved a book that can't be read")
+}
+
 // Types in the field whose label has these words, whatever unit and hint come after them.
 pub fn fill(tab: BrowserTab, label: Str, text: Str) {
   tab.click(css("dialog label", showing: label))

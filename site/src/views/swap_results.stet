@@ -1,4 +1,5 @@
 // What a swap would do to each job, sorted into three piles.
+import calls
 import icons { Icon }
 import widgets/toasts
 import ../rules/job { JobNumber }
@@ -74,7 +75,12 @@ pub view SwapResults(swap: Swap, numbers: [JobNumber]) {
         <h3 class="row">{pile.title}<span class="end">"{sorted.size}"</span></h3>
         if sorted.is_empty() { <p class="muted">"None of the selected jobs."</p> }
         for outcome in sorted {
-          <OutcomeCard swap={swap} outcome={outcome} on.swap={make_swap(swap, [outcome.number])}/>
+          <OutcomeCard
+            swap={swap}
+            outcome={outcome}
+            on.swap={make_swap(swap, [outcome.number])}
+            on.swap_to_nearest={swap_to_nearest(swap, outcome)}
+          />
         }
       </div>
     }
@@ -85,6 +91,19 @@ fn make_swap(swap: Swap, take numbers: List<JobNumber>) {
   swapped = state.change((edit book) => swap.apply_to_all(edit book, Set.of(numbers)))
   toasts.show(
     "Swapped {swapped.with_noun("job", "jobs")} to the {state.book.product_name(swap.to)}.",
+    kind: :success,
+  )
+}
+
+fn swap_to_nearest(swap: Swap, take shown: Outcome) {
+  if not state.change((edit book) => swap.apply_nearest(edit book, shown)) {
+    fail calls.invalid("Job {shown.number} has changed. Look it over, and try again.")
+  }
+
+  design = state.book.jobs[shown.number].design
+  size = "{wording.panels(design.panel_count())}, {wording.array_kilowatts(design, shown.after)} kW"
+  toasts.show(
+    "Swapped job {shown.number} to the {state.book.product_name(swap.to)}, with {size}.",
     kind: :success,
   )
 }
