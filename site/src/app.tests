@@ -34,7 +34,7 @@ test "and so it does when every name is a long code with no spaces" {
 
   tab = open_with(json.decode<Book>(text), "/")
   tab.resize(360, 740)
-  for screen in screens + ["/jobs/3", "/swap?to=5"] {
+  for screen in screens + ["/jobs/3", "/swap?to=5", "/swap?from=6&to=8"] {
     tab.visit(screen)
     expect not tab.overflows_horizontally(css("html, .card, .sky, .candidate, .sale"))
   }

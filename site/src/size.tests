@@ -96,3 +96,36 @@ test "a job that was sold at 100 kW gets there with a smaller panel" {
   expect tab.texts(css(".totals dt"))[1] == "Array of 280 panels"
   expect tab.texts(css("figcaption small"))[0] == "63 of 90 places"
 }
+
+test "a hundred unworkable quotes show their nearest, and one is swapped to it" {
+  set_time_limit(120s)
+  var large = book_with(List.filled(1000, design_of([13, 8], [(1, 0, 13), (2, 1, 8)])))
+  for number in 1..=900 { large.install(JobNumber(number), day) }
+  for i in 0..20 {
+    large.save_panel(none, Panel { ..fixtures.panel, name: "Other {i}", voc: 50 })
+  }
+
+  tab = open_with(large, "/swap")
+  tab.click("Swap to the nearest for job 1000")
+  expect tab.has_text(css(".toast"), "Swapped job 1000 to the Other 0, with 20 panels, 8.00 kW.")
+  expect tab.count(css(".only-nearest")) == 99
+}
+
+test "a 100 kW job is swapped to its nearest" {
+  set_time_limit(120s)
+  strings = List.filled_by(12, i => (i / 3 + 1, i / 3, 21))
+  var large = book_with([design_of([63, 63, 63, 63], strings)])
+  large.save_inverter(fixtures.inverter_id, Inverter {
+    ..fixtures.inverter,
+    max_volts: 1000,
+    inputs: List.filled(6, Input { max_amps: 40, sockets: 3 }),
+  })
+
+  // One input takes at most 54 of these, so only the two faces that get a second can stay full.
+  large.save_panel(none, Panel { ..fixtures.panel, name: "Other", voc: 50 })
+  tab = open_with(large, "/swap")
+  tab.click("Swap to the nearest for job 1")
+  expect tab.has_text(css(".toast"), "with 234 panels, 93.60 kW.")
+  tab.visit("/jobs/1")
+  expect tab.texts(css(".totals dd"))[..2] == ["Passes", "93.60 kW"]
+}

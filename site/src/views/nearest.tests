@@ -182,3 +182,21 @@ test "a job that another tab has just sold isn't swapped to its nearest, and the
   expect tab.has_text(css("body"), "Another tab has changed the book")
   expect tab.is_disabled(button_for(6))
 }
+
+test "on a phone, the nearest's figures and its button are in view" {
+  set_time_limit(120s)
+  tab = open_tab("/")
+  tab.resize(390, 800)
+  try_panel(tab, "Jarrah 475")
+  expect not tab.overflows_horizontally(css("html, .outcome, .facts"))
+
+  card = ".pile-unworkable article:first-of-type"
+  parts: List<Text> = [card, "{card} .roofs", "{card} .facts", "{card} button"]
+  for part in parts {
+    box = tab.bounding_box(css(part))
+    expect box.x >= 0 and box.x + box.width <= 390 and box.height <= 600
+  }
+
+  tab.click(button_for(5))
+  expect saved_job(tab, 5) == ["Jarrah 475", "Kestrel 8K", "9 (A)", "6 (B)", "6 (C)"]
+}
