@@ -181,11 +181,15 @@ pub fn Swap.apply_nearest(self, edit book: Book, shown: Outcome) -> Bool {
   claim keeps_sales(old book, book)
 
   outcome = @outcome(book, shown.number) else return false
-  if outcome != shown or outcome.job.sale is not none { return false }
   nearest = outcome.verdict.nearest() else return false
+  if outcome.job.sale is not none or outcome != shown { return false }
+
+  // This step and the next spare the prover a long search.
+  prove shown.verdict.nearest() is some(drawn) and nearest.strings == drawn.strings
 
   swapped = @made_in(outcome.job)
   book.requote(shown.number, swapped.panel, swapped.inverter, nearest)
+  prove identical(book.jobs[shown.number].design, nearest)
   true
 }
 
