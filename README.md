@@ -117,8 +117,12 @@ screen draws, or that a call can't panic.
   and it's proved that none is offered otherwise.
 - **A swap changes one product and the strings, and leaves its job passing.** It's proved that the
   job keeps its temperatures, limits, faces, details and other product, that an unsold job's panel
-  count stays within the leeway, and that the other jobs, the products and the customers don't change.
-  That new strings pass rests on the check of each suggestion.
+  count stays within the leeway unless it's swapped to the nearest, and that the other jobs, the products
+  and the customers don't change. That new strings pass rests on the check of each suggestion.
+- **"Swap to the nearest" saves exactly the strings that its card was given, and they pass.** It's proved
+  that it swaps the job just when that is unsold, has a nearest, and would still get the same card, and
+  that otherwise the book is as it was. It's also proved never to change a sold or installed job. That
+  the card draws and lists those strings is only tested.
 - **A swap never leaves a sold job further from its sold size than the margin.** Proved from the sale
   alone, so whatever swaps or edits came before, for one job or several. That the array is within four
   thirds of the inverter, or the ratio that was sold, is checked of each wiring that the search
@@ -131,11 +135,12 @@ screen draws, or that a call can't panic.
 - **A swap never adds a panel to a southerly face.** That's checked of each wiring that the search
   proposes, and it's proved that no other is offered or saved, for one job or several.
 - **A job that's called workable is swapped, with the strings that were offered.** Proved, for one job
-  or several, if the book hasn't changed in between, and an unworkable one is left as it was. It's also
-  proved that a job is called fine exactly when its strings pass as they are and keep any sale's limits,
-  that it isn't called unworkable if the swap's search has a suggestion within the leeway, or within
-  those limits if it's sold, and that if the voltages or the current are blamed, no wiring could pass.
-  That the search misses no wiring is only tested.
+  or several, if the book hasn't changed in between. So is that the button for all the workable jobs
+  leaves an unworkable one as it was, even if it has a nearest. It's also proved that a job is called fine
+  exactly when its strings pass as they are and keep any sale's limits, that it isn't called unworkable
+  if the swap's search has a suggestion within the leeway, or within those limits if it's sold, and that
+  if the voltages or the current are blamed, no wiring could pass. That the search misses no wiring, and
+  that an unworkable job is given the best one as its nearest, is only tested.
 - **Installed jobs keep the product figures used at the time.** It's proved that installing copies
   the quote's figures, and that the job is given that copy from then on. It's proved of each change
   that a screen makes, and of undoing or redoing it, that every installed job keeps its figures,
@@ -154,9 +159,9 @@ These are only tested:
   count or its sold size really is. It's proved that the search is offered all that each input could
   take. How it combines those is compared with trying every wiring, on generated roofs: up to three
   faces with three inputs of up to two sockets or two of up to eight, and up to five small faces with
-  six inputs. On the same roofs, a swap's verdict and nearest count are compared, at every leeway, with
+  six inputs. On the same roofs, a swap's verdict and nearest wiring are compared, at every leeway, with
   the wirings that add nothing to a southerly face. So are a sold job's verdict, strings and nearest
-  size, for generated sales at every margin. Larger roofs have examples.
+  wiring, for generated sales at every margin. Larger roofs have examples.
 - The counts on each replacement, their order by name, which one the screen is on, the results' total
   and what Products says is needed. Only the sort by stock and by those counts is proved.
 - That state.stet saves what the proved code returns, and keeps Undo's steps in order, including in
