@@ -101,73 +101,80 @@ clipping. A new book's −5 °C, 75 °C, 600 V and × 1.25 are only starting val
 
 ## The rules that it keeps
 
-The proofs are about the code in site/src/rules and wording.stet, for every input. None says what a
-screen draws, or that a call can't panic.
+What's proved holds for every input, and is about the code in site/src/rules and wording.stet. All the
+rules share three limits:
 
-- **A string is never passed if its cold voltage exceeds a limit.** It's proved that a string passes
-  exactly when it meets every rule above and matches any strings in parallel, and that each fault is
-  reported exactly when its rule is broken. The claims state the formula, and count the strings and
-  panels, apart from the code. A face's room is proved to be the largest grid that fits on it.
-- **The figures are the formula's.** The voltages and currents are proved to equal it exactly, and to
-  be rounded toward their limits, so a rounded figure is past its limit just when the check says so.
-- **The maximum panel count always rounds down.** Proved: that many or fewer are within every limit,
-  and no more are. The minimum is proved to round up.
-- **Suggested strings never span roof faces.** A string's type has just one face. That each
-  suggestion passes, fits its face and shares no input with another face is checked on every call,
-  and it's proved that none is offered otherwise.
-- **A swap changes one product and the strings, and leaves its job passing.** It's proved that the
-  job keeps its temperatures, limits, faces, details and other product, that an unsold job's panel
-  count stays within the leeway unless it's swapped to the nearest, and that the other jobs, the products
-  and the customers don't change. That new strings pass rests on the check of each suggestion.
-- **"Swap to the nearest" saves exactly the strings that its card was given, and they pass.** It's proved
-  that it swaps the job just when that is unsold, has a nearest, and would still get the same card, and
-  that otherwise the book is as it was. It's also proved never to change a sold or installed job. That
-  the card draws and lists those strings is only tested.
-- **A swap never leaves a sold job further from its sold size than the margin.** Proved from the sale
-  alone, so whatever swaps or edits came before, for one job or several. That the array is within four
-  thirds of the inverter, or the ratio that was sold, is checked of each wiring that the search
-  proposes, and it's proved that no swap saves a sold job above that.
-- **A sale changes only when it's meant to.** It's proved that selling a quote with strings copies its
-  count, names and watts, and that cancelling removes just the sale. It's proved of every other change
-  that a screen makes, and of undoing or redoing it, that no job gains, loses or changes a sale, so a
-  copy isn't sold. Deleting a job takes its own sale, and replacing the book takes them all. Installing
-  is proved to keep a sale, and selling or cancelling to do nothing to an installed job.
-- **A swap never adds a panel to a southerly face.** That's checked of each wiring that the search
-  proposes, and it's proved that no other is offered or saved, for one job or several.
-- **A job that's called workable is swapped, with the strings that were offered.** Proved, for one job
-  or several, if the book hasn't changed in between. So is that the button for all the workable jobs
-  leaves an unworkable one as it was, even if it has a nearest. It's also proved that a job is called fine
-  exactly when its strings pass as they are and keep any sale's limits, that it isn't called unworkable
-  if the swap's search has a suggestion within the leeway, or within those limits if it's sold, and that
-  if the voltages or the current are blamed, no wiring could pass. That the search misses no wiring, and
-  that an unworkable job is given the best one as its nearest, is only tested.
-- **Installed jobs keep the product figures used at the time.** It's proved that installing copies
-  the quote's figures, and that the job is given that copy from then on. It's proved of each change
-  that a screen makes, and of undoing or redoing it, that every installed job keeps its figures,
-  conditions, faces, strings and sale. There are three exceptions, along with their Undo and Redo.
-  Installing or deleting a job reaches that job alone, and replacing the book reaches them all.
-- **A job is removed only after a yes, or by Undo or Redo.** The compiler sees to it that deleting a
-  job and replacing the book each have a yes, and that only state.stet saves. It's proved that no other
-  change removes a job. Products, customers, faces and strings are removed without asking.
-- **No change gives two products one name.** Proved of each change that a screen makes, apart from
-  replacing the book, Undo and Redo, which can bring back a pair that a book had. It's also proved that
-  a refused product leaves the book as it was. That a product with a free name is saved is only tested.
+- **The screens are only tested.** That includes what they show, and that each button uses the proved
+  code and saves its answer.
+- **The search for strings isn't proved, so its answer is checked on every call.** It's proved that a
+  wiring which fails that check is never offered or saved. That the search finds the best wiring, or finds
+  one whenever there is one, is only tested.
+- **No proof rules out a panic,** which is also how a failed check stops the search.
+
+Each of these is proved, except where it says otherwise.
+
+Strings:
+
+- **A string is never passed if its cold voltage exceeds a limit.** It passes exactly when it meets every
+  rule in "The check" and matches any strings in parallel. Each fault is reported exactly when its rule is
+  broken. A face's room is the largest grid of panels that fits on it.
+- **The voltages and currents are exactly the formula's.** They're rounded toward their limits, so a
+  rounded figure is past its limit exactly when the true one is.
+- **The maximum panel count always rounds down.** That many panels or fewer are within every voltage
+  limit, and one more isn't. The minimum rounds up.
+- **Suggested strings never span roof faces.** Each lies on one face, fits there, passes, and shares no
+  input with another face.
+
+Swaps:
+
+- **A swap changes one product and the strings, and leaves its job passing.** Nothing else in the job or
+  the book changes. An unsold job's panel count stays within the leeway, unless it's swapped to the nearest.
+- **A swap never leaves a sold job further from its sold size than the margin,** whatever swaps or edits
+  came before. Nor does it take the array over four thirds of the inverter's rating, or over the ratio
+  that was sold if that's higher.
+- **A swap never adds a panel to a southerly face.**
+- **A job is fine exactly when its present strings pass with the replacement, and keep any sale's limits.**
+  It isn't called unworkable if the search found a wiring within its leeway, or within those limits.
+- **A workable job is swapped with the strings that were offered,** if the book hasn't changed in between.
+  Swapping all the workable jobs leaves an unworkable one as it was, even if it has a nearest.
+- **"Swap to the nearest" saves exactly the strings that its card was given, and they pass.** It swaps a
+  job that's unsold, has a nearest, and would still get the same card. Otherwise it changes nothing. It
+  never changes a sold or installed job.
+
+Records:
+
+- **Installed jobs keep the product figures used at the time.** Once a job is installed, no edit or swap
+  changes its figures, conditions, faces, strings or sale. They go only if the job is deleted, the book is
+  replaced, or Undo takes back the installation.
+- **A sale changes only when it's meant to:** when its job is marked as sold, the sale is cancelled, the
+  job is deleted or the book is replaced, or one of those is undone or redone. So a copy isn't sold, and
+  installing keeps a sale. An installed job can't be sold, or have its sale cancelled.
+- **A job is removed only after a yes, or by Undo or Redo.** Deleting a job and replacing the book each
+  need a yes, and no other change removes one. Products, customers, faces and strings are removed without
+  asking.
+- **No change gives two products one name,** though replacing the book, Undo and Redo can bring back a pair
+  that a book had. A refused product leaves the book as it was. That a product with a free name is saved
+  is only tested.
 
 These are only tested:
 
-- That the search finds the best wiring, and so that a job which is unworkable for its roof, its panel
-  count or its sold size really is. It's proved that the search is offered all that each input could
-  take. How it combines those is compared with trying every wiring, on generated roofs: up to three
-  faces with three inputs of up to two sockets or two of up to eight, and up to five small faces with
-  six inputs. On the same roofs, a swap's verdict and nearest wiring are compared, at every leeway, with
-  the wirings that add nothing to a southerly face. So are a sold job's verdict, strings and nearest
-  wiring, for generated sales at every margin. Larger roofs have examples.
-- The counts on each replacement, their order by name, which one the screen is on, the results' total
-  and what Products says is needed. Only the sort by stock and by those counts is proved.
-- That state.stet saves what the proved code returns, and keeps Undo's steps in order, including in
-  two tabs at once. So is that a tab which has missed another's save refuses its next change.
-- All that the screens show and do, including which jobs are selected, the wording, the drawings and
-  backups.
+- That an unworkable job really is unworkable, that its card gives the right reason, and that its nearest
+  is the best wiring. Two helpers are proved: the search is offered all that each input could take, and
+  the one that picks a reason blames the voltages or the current only if no wiring could pass. The search
+  is compared with trying every wiring, on generated roofs: up to three faces with three inputs of up to
+  two sockets or two of up to eight, and up to five small faces with six inputs. So are a swap's verdict
+  and nearest wiring, at every leeway, and a sold job's verdict, strings and nearest, at every margin.
+  Larger roofs have examples.
+- That "Mark installed" and "Mark sold" record the quote just as it stood, and that "Cancel sale" removes
+  only the sale. The code that does each is proved, but the code between it and the button could alter
+  that job unnoticed by a proof.
+- That every selected job appears in a swap's results, the counts on each replacement, their order by
+  name, the results' total, and what Products says is needed. Only the sort by stock and by those counts
+  is proved.
+- Saving, and the order of Undo's steps, including in two tabs at once. A tab that has missed another's
+  save should refuse its next change, but doesn't once a save of its own has failed (see REVIEWS.md).
+- All that the screens show and do, including which jobs and which replacement are selected, the wording,
+  the drawings and backups.
 - The printed sheet's words and figures, and that they fit the width of A4, under Chromium's print
   styles. Page breaks and colours were once tried by hand in a PDF from Chromium, which is light even
   on a dark device, though a test's `set_printing` stays dark.
