@@ -59,3 +59,52 @@ These are gaps that README names, or that follow from it. I tried each.
 - **Two that you've already accepted still hold.** With the Mallee 455, unsold jobs 3 and 8 are "Fine" at
   137% of their inverters, with a warning. An installed job whose Voc is edited in the saved book opens
   with no warning.
+
+## 2027-01-08, second review, of 1f63d88
+
+I drove the released page in Chromium, looking where the review above didn't, and found three more bugs.
+None passes an unsafe string. The code hasn't changed since that review, and I didn't retry its findings.
+
+**What I tried.** On 60 generated jobs, 180 answers from "Suggest strings" agreed with a separate model that
+tries every wiring: the count, what was saved, and the sheet's voltages and current. These were right too:
+numbers typed in Australian and German browsers, adding and removing an inverter's inputs, two tabs editing
+those inputs, sorting and searching the jobs, shift-click and odd addresses on the swap screen, Back between
+a job and its copy, a held Enter, blocked storage, killing the browser just after an installation, a backup
+taken across the date line or re-saved with a byte-order mark, and 104 changes in a book of 1,500 jobs.
+
+### Bugs, worst first
+
+Each starts from the sample. The phone is Chromium's touch emulation, and not a real one.
+
+1. **On a phone, tapping a string's + twice can delete the string.**
+   - Input: at 390 × 844, open job 4. Set string 1 to 8 and press "Add string", which gives a second string
+     of 8. Scroll so that both cards are in view. Tap string 2's +, and a second later tap the same spot.
+   - Right: string 2 has 10 panels, and the job fails for lack of room. Tapping + twice is the ordinary way
+     to add two panels, and shouldn't remove anything.
+   - Seen: the first tap gives 9, and "Remove string 2" moves to where + was. The second deletes the string,
+     with no question or message, and the job "Passes" with 8 panels, 3.52 kW. Undo brings it back, but not
+     after a reload. Gaps of 0.6 and 1.5 seconds both did this, and at 0.35 the second tap did nothing.
+   - It also happens at 360 and 412 pixels wide, and with two strings of 9 in parallel on job 7. At
+     412 × 915, with + 740 pixels down the screen, two taps delete the only string of the untouched job 6.
+2. **A face's form can remove a different face, which another tab has added.**
+   - Input: open job 3 in two tabs. In A, edit the West roof and type 5 along the gutter. In B, remove the
+     West roof, add a face "Garage" of 6 by 4 m, and press "Add string", which puts 10 panels on it. In A,
+     press "Remove, with its strings".
+   - Right: the Garage stays, and A closes the form or says that its face has gone. She opened the form for
+     the West roof, and it never showed the Garage. Filling it in and pressing Save is refused, with a reason.
+   - Seen: A's form has a blank name, and its button deletes the Garage and its 10 panels, with no message.
+     B's Undo is disabled.
+3. **After a length is typed, the next press can be ignored.**
+   - Input: at 1280 × 900, open job 3. Type 9 as string 1's length, and without pressing Enter, click
+     "Add string".
+   - Right: 9 is saved and a string is added. On job 9, typing 12 and clicking that button does both.
+   - Seen: 9 is saved, the page moves, and no string is added, with no message. Typing 12 there and clicking
+     string 2's +, − or Remove is ignored too. So is a tap on string 2's + after typing 9 in string 1, on the
+     phone and the two strings of bug 1.
+
+### For the owner to decide
+
+- **Should removing a string be announced?** README says that it doesn't ask, but nor is there a message.
+  So after bug 1, nothing tells her that there's something to undo.
+- **Should a job's number ever be used twice?** Download a backup, copy job 3 to get job 10, restore the
+  backup, and copy job 4. That's job 10 too, so two customers' printed sheets can have one number.
