@@ -210,6 +210,9 @@ edited a sale or an installed job's figures in the file.
 - A length that's typed is saved at Enter, or when its field is left. Until then its string is
   "Unchecked", and so is the job's "String check". If the field is left with anything but a whole
   number from 1 to 99, the saved length comes back, with a message that gives that range.
+- When a press saves a length, the pressed control stays at its spot on the screen, and the sheet scrolls
+  around it as warnings come and go. So a new warning further up may be out of view. Where the sheet can't
+  scroll far enough, it gets blank space above or below, until another such press or until it's left.
 - An array's size is rounded up to a whole percent of its inverter's, except that one within four
   thirds never reads as over 133%.
 - A job that fails can be marked as installed, after a warning, and goes on failing. An installed job's

@@ -31,6 +31,13 @@
 @media print { .screen-only { display: none } }
 @media screen { .print-only { display: none } }
 
+/* See views/steady.stet. Nor may a scroll bar that comes and goes move a sheet sideways. */
+@media screen {
+  .shell { min-height: max(100dvh, var(--least-height, 0px)) }
+  .shell > main { margin-top: var(--space-above, 0) }
+  html:has(.job-columns) { scrollbar-gutter: stable }
+}
+
 /* A model's code or an email address may be long, and have no spaces. */
 :is(h1, h2, p, b, dt, .two-lines, .wiring, .link) { overflow-wrap: anywhere }
 tbody .link { height: auto; white-space: normal; text-align: start }

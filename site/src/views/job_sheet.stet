@@ -10,6 +10,7 @@ import ./conditions_card { ConditionsCard }
 import ./job_header { JobHeader }
 import ./kit_card { KitCard }
 import ./roof_section { RoofSection }
+import ./steady { PressWatcher }
 import ./strings_section { StringsSection }
 import ./working { Working }
 
@@ -28,6 +29,7 @@ view JobSheet(number: JobNumber, job: Job, kit: Kit) {
   var unchecked = Set<Int>()
   live is_unchecked = job.design.strings.any((label, _) => @unchecked.has(label))
 
+  <PressWatcher/>
   <JobHeader number={number} job={job} kit={kit}/>
   <Totals design={job.design} kit={kit} is_unchecked={@is_unchecked}/>
   <div class="job-columns">

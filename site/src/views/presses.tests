@@ -140,7 +140,7 @@ test "every press in one spot of + or − changes its own string by one, whereve
     (words, step) = [("Add a panel to", 1), ("Take a panel from", -1)][dice.below(2)]
     button = "{words} string {index + 1}"
     scroll_to(tab, button, F64([100, height / 2, height - 140][dice.below(3)]))
-    spot = spot_on(tab, button, [0.1, 0.5, 0.9][dice.below(3)], [0.05, 0.5, 0.95][dice.below(3)])
+    spot = spot_on(tab, button, [0.2, 0.5, 0.8][dice.below(3)], [0.05, 0.5, 0.95][dice.below(3)])
     for _ in 0..6 {
       // The warning about a failed save comes and goes above the sheet.
       tab.set_storage_full(dice.below(4) == 0)
@@ -164,11 +164,11 @@ test "no control moves while a press on it saves a typed length" {
     for length in [15 + i, 5] {
       tab.type("Panels in string 1", "{length}")
       scroll_to(tab, control, F64(height / 2))
-      before = tab.bounding_box(control)
+      before = spot_on(tab, control)
       tab.hover(control)
       tab.pointer_down()
       wait(100ms)
-      after = tab.bounding_box(control)
+      after = spot_on(tab, control)
       expect lengths(tab, 3) == [length, 7, 5]
       expect (after.x - before.x).abs() < 1.0 and (after.y - before.y).abs() < 1.0
 

@@ -4,6 +4,7 @@ import widgets/toasts
 import ../rules/design { Design, Length, PanelString, max_length }
 import ../rules/products { Kit }
 import ../wording
+import ./steady
 
 pub view StringControls(
   label: Int,
@@ -15,7 +16,9 @@ pub view StringControls(
   on.change: PanelString,
 ) {
   fn set_length(count: Int) {
-    if Length.of(count) is some(panels) { on.change(PanelString { ..string, panels }) }
+    panels = Length.of(count) else return
+    steady.hold_pressed_control()
+    on.change(PanelString { ..string, panels })
   }
 
   fn put_back_length() {
