@@ -145,6 +145,53 @@ test "every screen warns for just as long as the latest change is unsaved" {
   expect json.decode<Book>(tab.downloads()[0].text()).jobs[9].design.strings.size == 11
 }
 
+fn add_unsaved_string(tab: BrowserTab) {
+  tab.set_storage_full(true)
+  tab.click("Add string")
+  tab.set_storage_full(false)
+}
+
+const overtaken_warning = css("main > .alert", showing: "Another tab has changed the book")
+
+test "a tab with an unsaved change can't swap a job that another has since installed" {
+  tab = open_tab("/jobs/3")
+  tab.click("Mark sold")
+  add_unsaved_string(tab)
+  other = open_tab("/jobs/4")
+  for label in ["Mark installed", "Lock the record"] { other.click(label) }
+
+  for label in [role(:link, "Swap"), "Swap job 4"] { tab.click(label) }
+  expect not tab.has_text(css("body"), "Swapped") and tab.is_visible("Swap job 4")
+  expect tab.has_text(overtaken_warning, "A backup from here lacks the other tab's changes")
+  expect tab.has_text(overtaken_warning, "reloading drops this tab's")
+
+  for label in ["Undo", "Download a backup in Settings", "Download"] { tab.click(label) }
+  backup = json.decode<Book>(tab.downloads()[0].text())
+  expect backup.jobs[3].design.panel_count() == 17 and backup.jobs[4].panel == 1
+
+  tab.reload()
+  tab.click(role(:link, "Jobs"))
+  expect tab.has_text(css("tr:has(a[href='/jobs/3'])"), "15 × Banksia 440")
+    and tab.has_text(css("tr:has(a[href='/jobs/3'])"), "Sold")
+  expect tab.has_text(css("tr:has(a[href='/jobs/4'])"), "14 × Banksia 440")
+    and tab.has_text(css("tr:has(a[href='/jobs/4'])"), "Installed")
+
+  open_job(tab, 3)
+  tab.click("Add a panel to string 1")
+  expect saved_in(tab).jobs[3].design.panel_count() == 16 and not tab.is_visible(overtaken_warning)
+}
+
+test "with no other tab, the next change saves an unsaved one too" {
+  tab = open_tab("/jobs/3")
+  add_unsaved_string(tab)
+  expect tab.has_text(css("body"), "couldn't be saved") and not tab.is_visible(overtaken_warning)
+  tab.click("Add a panel to string 1")
+  expect not tab.has_text(css("body"), "couldn't be saved")
+  tab.reload()
+  expect tab.texts(css(".totals dt"))[1] == "Array of 18 panels"
+  expect tab.texts(css(".totals dd"))[1] == "7.92 kW"
+}
+
 test "Undo goes back a hundred changes" {
   set_time_limit(120s)
   tab = open_tab("/jobs/9")
