@@ -5,7 +5,7 @@ import ./rules/electrics { Conditions }
 import ./rules/fixtures { day }
 import ./rules/job { ProductId }
 import ./rules/products { Hundredths, Panel }
-import ./views/errands
+import ./views/errands { Errand }
 import ./views/steps { fill, open_with, saved_in }
 
 with test_tabs
@@ -179,6 +179,86 @@ test "a tab with an unsaved change can't swap a job that another has since insta
   open_job(tab, 3)
   tab.click("Add a panel to string 1")
   expect saved_in(tab).jobs[3].design.panel_count() == 16 and not tab.is_visible(overtaken_warning)
+}
+
+fn backup_from(tab: BrowserTab) -> Book {
+  for label in [role(:link, "Settings"), "Download"] { tab.click(label) }
+  json.decode<Book>(tab.downloads()[0].text())
+}
+
+test "once another tab has saved, no control changes an unsaved book, and each says so" {
+  set_time_limit(240s)
+  ways =
+    errands.all + ["Undo", "Redo"].map(label => Errand { address: "/", moves: [:click(label)] })
+  index = each(0..ways.size)
+  errand = ways[index]
+
+  // This leaves a change to undo and one to redo, and comes back with no reload.
+  tab = open_tab(errand.address)
+  start = tab.address()
+  tab.set_storage_full(true)
+  tab.click(role(:link, "Products"))
+  for label in ["Jarrah 475 is in stock", "Mulga 370 is in stock", "Undo"] { tab.click(label) }
+  tab.set_storage_full(false)
+  if tab.address() != start { tab.back() }
+  var ours = sample.sample_book()
+  ours.set_stock(4, false)
+
+  errand.prepare(tab)
+  var theirs = sample.sample_book()
+  theirs.install(9, day)
+  tab.store(:unsent, "book", json.encode(theirs), is_heard: index % 2 == 0)
+  errand.finish(tab)
+  expect tab.is_visible(overtaken_warning) and not tab.is_visible(css(".toast"))
+  expect tab.has_text(css(if errands.forms.has(errand) { "dialog" } else { "body" }), "Nothing was")
+
+  if tab.is_visible(css("dialog")) { tab.click("Cancel") }
+  expect saved_in(tab) == theirs and backup_from(tab) == ours
+}
+
+test "the warning comes as soon as the other tab saves, and stays if that's undone" {
+  (tab, other) = (open_tab("/jobs/3"), open_tab("/jobs/4"))
+  tab.click("Mark sold")
+  add_unsaved_string(tab)
+  for label in ["Add string", "Undo"] {
+    other.click(label)
+    expect tab.is_visible(overtaken_warning) and not other.is_visible(overtaken_warning)
+  }
+
+  tab.click("Remove string 1")
+  expect tab.count(css(".string")) == 3 and saved_in(tab) == steps.sample_with_sold([3])
+}
+
+// Presses in two tabs, whose storage fills and empties, are compared with a plain model.
+test "a tab takes a change just when it has every change that has been saved" {
+  set_time_limit(240s)
+  var dice = random.new(each(1, 2, 3))
+  tabs = [open_tab("/jobs/9"), open_tab("/jobs/9")]
+  var saved = 1, shown = [1, 1], is_behind = [false, false]
+  for _ in 0..25 {
+    at = dice.below(2)
+    if dice.below(5) == 0 {
+      tabs[at].reload()
+      (shown[at], is_behind[at]) = (saved, false)
+    } else {
+      is_full = dice.below(3) == 0
+      tabs[at].set_storage_full(is_full)
+      tabs[at].click("Add string")
+      tabs[at].set_storage_full(false)
+      if not is_behind[at] { shown[at] += 1 }
+      if not is_behind[at] and not is_full {
+        if shown[1 - at] != saved { is_behind[1 - at] = true }
+        saved = shown[at]
+        if not is_behind[1 - at] { shown[1 - at] = saved }
+      }
+    }
+
+    expect saved_in(tabs[0]).jobs[9].design.strings.size == saved
+    for i, tab in tabs {
+      expect tab.count(css(".string")) == shown[i]
+      expect tab.is_visible(overtaken_warning) == is_behind[i]
+    }
+  }
 }
 
 test "with no other tab, the next change saves an unsaved one too" {
