@@ -17,7 +17,9 @@ which quotes survive each possible replacement. It runs in the browser, with no 
 
 The book is kept only in this browser, so download a backup now and then. Undo goes back up to 100
 changes, until the page is reloaded or another tab changes the book. If a change can't be saved, every
-screen says so. A saved book that can't be read can be downloaded in Settings, even after it has been
+screen says so, and the next change tries again. But once another tab has saved, a tab with unsaved changes
+refuses every change, Undo and Redo until it's reloaded, which drops them. Its warning says so, and its
+backup can still be downloaded, though that lacks the other tab's changes. A saved book that can't be read can be downloaded in Settings, even after it has been
 saved over.
 
     stet run --watch                  # serves the page
@@ -171,8 +173,9 @@ These are only tested:
 - That every selected job appears in a swap's results, the counts on each replacement, their order by
   name, the results' total, and what Products says is needed. Only the sort by stock and by those counts
   is proved.
-- Saving, and the order of Undo's steps, including in two tabs at once. A tab that has missed another's
-  save should refuse its next change, but doesn't once a save of its own has failed (see REVIEWS.md).
+- Saving, and the order of Undo's steps, including in two tabs at once. So it's only tested that no tab
+  swaps or rewires a job that another has saved as installed: a tab that has missed another's save refuses
+  its next change, or every change if it has unsaved ones.
 - All that the screens show and do, including which jobs and which replacement are selected, the wording,
   the drawings and backups.
 - The printed sheet's words and figures, and that they fit the width of A4, under Chromium's print

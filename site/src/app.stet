@@ -60,7 +60,11 @@ pub view Layout(children: view()) {
       }
       if state.is_unsaved {
         <div class="alert danger row screen-only" role="alert">
-          "Your latest changes couldn't be saved on this device, and will be lost if this tab is closed."
+          if state.is_overtaken {
+            "Another tab has changed the book, so this tab's latest changes couldn't be saved, and it takes no more. A backup from here lacks the other tab's changes, and reloading drops this tab's."
+          } else {
+            "Your latest changes couldn't be saved on this device, and will be lost if this tab is closed."
+          }
           <a href="/settings">"Download a backup in Settings"</a>
         </div>
       }

@@ -30,6 +30,33 @@ pub live is_unsaved = @slot.has_failed
 pub live can_undo = @history.can_undo()
 pub live can_redo = @history.can_redo()
 
+// While it has unsaved changes, the slot ignores other tabs, and saves only over the text that
+// those changes began from. If that has gone, this tab is overtaken, and stays so until it's
+// reloaded.
+pub var is_overtaken = false
+var began_from: Text? = none
+live other_tabs = storage.watch("book", on.outside_change: look_for_other_saves())
+
+fn look_for_other_saves() {
+  if @is_unsaved and Storage.get(:unsent, "book") != @began_from { @is_overtaken = true }
+}
+
+fn refuse_if_overtaken() {
+  look_for_other_saves()
+  if @is_overtaken {
+    fail calls.invalid(
+      "Another tab has changed the book. Nothing was done. See the warning at the top of the page."
+    )
+  }
+}
+
+fn change_slot<R: Owned, E>(make_change: pure fn(edit Book) -> R fails E) -> R {
+  refuse_if_overtaken()
+  answer = @slot.change(make_change)
+  if @is_unsaved { @began_from = Storage.get(:unsent, "book") }
+  answer
+}
+
 fn remember(take made: Step) {
   if not made.changes_nothing() { @history.record(replace(edit @latest, made)) }
 }
@@ -38,7 +65,7 @@ fn remember(take made: Step) {
 // have since changed, so it refuses, and shows the newer book.
 fn save<R: Owned, E>(make_step: pure fn(edit Book) -> R fails E) -> R {
   shown = copy @book
-  @slot.change((edit saved) => {
+  change_slot((edit saved) => {
     if saved != shown {
       fail calls.invalid("Another tab has changed the book. Look it over, and try again.")
     }
@@ -98,13 +125,15 @@ pub fn download_unreadable() {
 }
 
 pub fn undo_change() {
+  refuse_if_overtaken()
   undone = copy (@latest else return)
   if not @history.undo(edit @latest) { return }
-  if not @slot.change((edit saved) => undone.undo(edit saved)) { @history.clear() }
+  if not change_slot((edit saved) => undone.undo(edit saved)) { @history.clear() }
 }
 
 pub fn redo_change() {
+  refuse_if_overtaken()
   if not @history.redo(edit @latest) { return }
   redone = copy (@latest else return)
-  if not @slot.change((edit saved) => redone.redo(edit saved)) { @history.clear() }
+  if not change_slot((edit saved) => redone.redo(edit saved)) { @history.clear() }
 }
