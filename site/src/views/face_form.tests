@@ -1,4 +1,5 @@
-import test_tabs { css, open_tab }
+import test_tabs { BrowserTab, css, open_tab, wait }
+import ./steps { fill, saved_in }
 
 with test_tabs
 
@@ -44,4 +45,29 @@ test "a blank form says what's missing" {
   tab.click("Add face")
   tab.click("Save")
   expect tab.count(css(".field-error")) == 3
+}
+
+fn add_face(tab: BrowserTab, name: Str) {
+  tab.click("Add face")
+  for (label, text) in [("Name", name), ("gutter", "6"), ("slope", "4")] { fill(tab, label, text) }
+  tab.click("Save")
+}
+
+test "a form whose face another tab has removed says so, and leaves the next face alone" {
+  (tab, other) = (open_tab("/jobs/3"), open_tab("/jobs/3"))
+  tab.click("Edit West roof")
+  if each(true, false) { fill(tab, "gutter", "5") }
+  for label in ["Edit West roof", "Remove, with its strings"] { other.click(label) }
+  add_face(other, "Garage")
+  other.click("Add string")
+
+  // She may be a while in the other tab.
+  wait(10m)
+  button = each("Remove, with its strings", "Save")
+  if tab.is_visible(css("dialog")) { tab.click(button) }
+  expect tab.texts(css("figcaption :is(b, .size, small)")) == [
+    "North roof", "6.00 by 4.00 m", "8 of 10 places", "Garage", "6.00 by 4.00 m", "10 of 10 places",
+  ]
+  expect tab.has_text(css(".toast"), "West roof has gone")
+    and saved_in(tab).jobs[3].design.faces.size == 2
 }
