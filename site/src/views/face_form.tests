@@ -1,4 +1,4 @@
-import test_tabs { BrowserTab, css, open_tab, wait }
+import test_tabs { BrowserTab, css, open_tab, role, wait }
 import ./steps { fill, saved_in }
 
 with test_tabs
@@ -70,4 +70,39 @@ test "a form whose face another tab has removed says so, and leaves the next fac
   ]
   expect tab.has_text(css(".toast"), "West roof has gone")
     and saved_in(tab).jobs[3].design.faces.size == 2
+}
+
+test "however a face goes, its form can't reach one that's just like it, even in a sleeping tab" {
+  set_time_limit(240s)
+
+  // The other tab has a browser of its own, so this one sees nothing but the book that it ends
+  // with.
+  (tab, other) = (open_tab("/jobs/3"), open_tab("/jobs/3", browser: "other"))
+  add_face(other, "Garage")
+  tab.store(:unsent, "book", other.stored(:unsent, "book"))
+  tab.click("Edit Garage")
+  fill(tab, "gutter", "5")
+  ways_to_go: List<List<Text>> = [
+    ["Edit Garage", "Remove, with its strings"],
+    ["Undo"],
+    [role(:link, "Settings"), "Load the sample", "Replace"],
+  ]
+  for label in ways_to_go[each(0..ways_to_go.size)] { other.click(label) }
+
+  other.visit("/jobs/3")
+  add_face(other, "Garage")
+  (is_heard, button) = each((true, ""), (false, "Save"), (false, "Remove, with its strings"))
+  tab.store(:unsent, "book", other.stored(:unsent, "book"), is_heard: is_heard)
+  if not is_heard { tab.click(button) }
+  expect not tab.is_visible(css("dialog")) and tab.has_text(css(".toast"), "Garage has gone")
+  expect saved_in(tab) == saved_in(other)
+}
+
+test "a face that another tab renames is still the form's own" {
+  (tab, other) = (open_tab("/jobs/3"), open_tab("/jobs/3"))
+  for each_tab in [tab, other] { each_tab.click("Edit West roof") }
+  fill(other, "Name", "Garage")
+  other.click("Save")
+  tab.click("Remove, with its strings")
+  expect tab.texts(css("figcaption b")) == ["North roof"] and not tab.is_visible(css(".toast"))
 }

@@ -1,6 +1,12 @@
+import json
 import test_tabs { css, open_tab, role }
+import ../rules/book { Book }
+import ../rules/fixtures
+import ../rules/job { Customer }
+import ../rules/products { Inverter, Panel }
+import ../sample
 import ./errands
-import ./steps { fill }
+import ./steps { fill, open_with, saved_in }
 
 with test_tabs
 
@@ -47,4 +53,40 @@ test "pressing Escape over and over loses nothing" {
   for _ in 0..7 { tab.press("escape") }
   for label in ["Keep editing", "Save"] { tab.click(label) }
   expect tab.is_visible(role(:button, "Ada"))
+}
+
+type Record = panel | inverter | customer
+
+fn sample_with(record: Record, name: Str) -> Book {
+  var book = sample.sample_book()
+  match record {
+    :panel => book.save_panel(none, Panel { ..fixtures.panel, name })
+    :inverter => book.save_inverter(none, Inverter { ..fixtures.inverter, name })
+    :customer => book.save_customer(none, Customer { name })
+  }
+
+  book
+}
+
+test "a form closes, and says why, before another tab can give its record's place to a new one" {
+  set_time_limit(120s)
+  record = Record.all[each(0..Record.all.size)]
+  tab = open_with(
+    sample_with(record, "First"),
+    if record == :customer { "/customers" } else { "/products" },
+  )
+  tab.click(role(:button, "First"))
+
+  // The other tab undoes the addition, and makes another.
+  for theirs in [sample.sample_book(), sample_with(record, "Second")] {
+    tab.store(:unsent, "book", json.encode(theirs))
+  }
+
+  if tab.is_visible(css("dialog")) { tab.click("Delete") }
+  expect saved_in(tab) == sample_with(record, "Second")
+  expect tab.has_text(css(".toast"), "First has gone")
+
+  // Her own deletion is no news.
+  for label in [role(:button, "Second"), "Delete"] { tab.click(label) }
+  expect tab.count(css(".toast")) == 1 and not tab.is_visible(role(:button, "Second"))
 }
