@@ -216,6 +216,8 @@ edited a sale or an installed job's figures in the file.
 - When a press saves a length, the pressed control stays at its spot on the screen, and the sheet scrolls
   around it as warnings come and go. So a new warning further up may be out of view. Where the sheet can't
   scroll far enough, it gets blank space above or below, until another such press or until it's left.
+- If another tab removes a face, a product or a customer, its open form closes, with a message that stays
+  until it's dismissed. One that another tab has only edited or renamed is still the form's own.
 - An array's size is rounded up to a whole percent of its inverter's, except that one within four
   thirds never reads as over 133%.
 - A job that fails can be marked as installed, after a warning, and goes on failing. An installed job's

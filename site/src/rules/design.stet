@@ -182,10 +182,12 @@ pub fn Design.replace_string(edit self, label: Int, string: PanelString) {
 
 pub fn Design.remove_string(edit self, label: Int) { @strings.retain((other, _) => other != label) }
 
-// Adds a face, unless `id` names one to replace.
-pub fn Design.save_face(edit self, id: FaceId?, face: Face) {
-  place = id else ((@faces.keys().max() else 0) + 1)
-  @faces[place] = face
+// A form may still be open for a face that has gone, so no face may get an id that another once had.
+// A counter would be wound back by Undo or a backup, so the id is drawn at random.
+pub fn new_face_id() -> FaceId { FaceId(Random.below(1 << 50)) }
+
+pub fn Design.replace_face(edit self, id: FaceId, face: Face) {
+  if @faces.has(id) { @faces[id] = face }
 }
 
 // A face's strings go with it.

@@ -76,7 +76,11 @@ view CustomerForm(id: CustomerId?, on.close) {
     on.close()
   }
 
-  <FormDialog title={if id is none { "New customer" } else { "Customer" }} on.close={on.close()}>
+  <FormDialog
+    title={if id is none { "New customer" } else { "Customer" }}
+    record={@saved?.name}
+    on.close={on.close()}
+  >
     <form edits={edit @draft} key={id} on.submit={save(form)}>
       <Field label="Name"><input value={edit @draft.name} autofocus/></Field>
       <div class="pairs">

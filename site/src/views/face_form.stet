@@ -2,7 +2,7 @@
 import calls { Edit }
 import editing { Draft }
 import form_state
-import ../rules/design { FaceId }
+import ../rules/design { FaceId, new_face_id }
 import ../rules/job { JobNumber }
 import ../rules/roof { Direction, Face }
 import ../state
@@ -17,7 +17,11 @@ pub view FaceForm(number: JobNumber, id: FaceId?, saved: Face?, on.close) {
     on.close()
   }
 
-  <FormDialog title={if id is none { "New roof face" } else { "Roof face" }} on.close={on.close()}>
+  <FormDialog
+    title={if id is none { "New roof face" } else { "Roof face" }}
+    record={saved?.name}
+    on.close={on.close()}
+  >
     <form edits={edit @draft} key={id} on.submit={save(form)}>
       <p class="muted">"Measure the rectangle that panels may cover, inside the edge zones."</p>
       <div class="pairs">
@@ -55,7 +59,12 @@ pub view FaceForm(number: JobNumber, id: FaceId?, saved: Face?, on.close) {
 }
 
 fn save_face(number: JobNumber, id: FaceId?, face: Face) {
-  state.redesign(number, (edit design) => design.save_face(id, face))
+  if id is some(known) {
+    state.redesign(number, (edit design) => design.replace_face(known, face))
+  } else {
+    added = new_face_id()
+    state.redesign(number, (edit design) => design.faces[added] = face)
+  }
 }
 
 fn remove_face(number: JobNumber, id: FaceId) {

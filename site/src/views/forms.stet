@@ -1,13 +1,29 @@
 // The parts that every form shares.
 import router
 import widgets/dialog
+import widgets/toasts
+import ../rules/products { Name }
 
 const discard_question = "Discard what you've typed?"
 
 // A slip of the hand can't lose a half-copied datasheet: a click outside does nothing, and Escape,
-// Back and a reload all ask first.
-pub view FormDialog(title: Str, on.close, children: view()) {
+// Back and a reload all ask first. `record` is the name of what's being edited, while that's there.
+pub view FormDialog(title: Str, record: Name? = none, on.close, children: view()) {
   var has_typing = false
+  var opened_for = record
+
+  // The message stays, since she may still be in the other tab.
+  task close_if_gone {
+    run while record is none
+
+    name = @opened_for else return
+    toasts.show(
+      "{name} has gone, since another tab removed it. Its form has closed, and changed nothing.",
+      kind: :warning,
+      duration: 0s,
+    )
+    on.close()
+  }
 
   task guard_typing {
     run while @has_typing
