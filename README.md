@@ -210,8 +210,9 @@ edited a sale or an installed job's figures in the file.
 - Replacements that tie are in order of name, ignoring capitals, and with numbers by their value.
 - A sheet's difference from its sale is worked out in watts and then rounded, so it can be 0.01 kW from
   the difference of the two printed sizes. One of under 5 W reads "less than 0.01 kW".
-- A length that's typed is saved at Enter, or when its field is left. Until then its string is
-  "Unchecked", and so is the job's "String check". If the field is left with anything but a whole
+- A length that's typed is saved at Enter, when its field is left, or when the tab is hidden. Until then
+  its string is "Unchecked", and so is the job's "String check", and Back, Forward, a reload and closing
+  the tab all ask first, if it's a valid length. If the field is left with anything but a whole
   number from 1 to 99, the saved length comes back, with a message that gives that range.
 - When a press saves a length, the pressed control stays at its spot on the screen, and the sheet scrolls
   around it as warnings come and go. So a new warning further up may be out of view. Where the sheet can't

@@ -1,5 +1,7 @@
 // The controls for one string's length, face and input.
 import icons { Icon }
+import router
+import tab
 import widgets/toasts
 import ../rules/design { Design, Length, PanelString, max_length }
 import ../rules/products { Kit }
@@ -15,6 +17,22 @@ pub view StringControls(
   edit typed: Length?,
   on.change: PanelString,
 ) {
+  live unsaved = if @typed != string.panels { @typed } else { none }
+
+  // Back and a reload take the field away without leaving it.
+  task guard_typing {
+    run while @unsaved is not none
+
+    await router.ask_before_leaving("String {label}'s new length hasn't been saved. Leave anyway?")
+  }
+
+  // A phone may close a hidden tab, and can't ask first.
+  task save_when_hidden {
+    run while not tab.visible
+
+    if @unsaved is some(count) { set_length(count) }
+  }
+
   fn set_length(count: Int) {
     panels = Length.of(count) else return
     steady.hold_pressed_control()
