@@ -196,6 +196,9 @@ pub fn Book.save_inverter(edit self, id: ProductId?, inverter: Inverter) -> igno
 }
 
 pub fn Book.save_customer(edit self, id: CustomerId?, customer: Customer) -> ignorable CustomerId {
+  claim never panics
+  claim id == result or not (old @customers).has(result)
+
   place = if id is some(known) and @customers.has(known) { known } else { CustomerId(@new_id()) }
   @customers[place] = customer
   place
@@ -226,6 +229,9 @@ pub fn Book.remove_customer(edit self, id: CustomerId) {
 
 // Adds the job as an unsold quote, unless its customer or one of its products isn't in the book.
 pub fn Book.add_quote(edit self, job: Job) -> JobNumber? {
+  claim never panics
+  claim if result is some(number) { not (old @jobs).has(number) }
+
   quote = Job { ..job, installation: none, sale: none }
   if not @customers.has(quote.details.customer) or @kit_for(quote) is none { return none }
 

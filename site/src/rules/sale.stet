@@ -29,7 +29,11 @@ pub spec fn Sale.describes(self, design: Design, kit: Kit) -> Bool {
 }
 
 // The sold size.
-pub fn Sale.watts(self) -> Int { @panels * @panel.watts }
+pub fn Sale.watts(self) -> Int {
+  claim never panics
+
+  @panels * @panel.watts
+}
 
 pub fn Sale.is_near(self, watts: Int, margin: Margin) -> Bool {
   claim result == @margin_allows(watts, margin)
@@ -42,6 +46,7 @@ pub fn Sale.is_oversize(self) -> Bool { @watts() * 3 > @inverter.watts * 4 }
 // The most watts that a swap may put on this inverter.
 pub fn Sale.ceiling(self, inverter: Inverter) -> Int {
   claim every watts: Int { (watts <= result) == @ratio_allows(watts, inverter) }
+  claim never panics
 
   if @is_oversize() { inverter.watts * @watts() / @inverter.watts } else { inverter.watts * 4 / 3 }
 }
