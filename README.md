@@ -111,7 +111,8 @@ rules share three limits:
 - **The search for strings isn't proved, so its answer is checked on every call.** It's proved that a
   wiring which fails that check is never offered or saved. That the search finds the best wiring, or finds
   one whenever there is one, is only tested.
-- **No proof rules out a panic,** which is also how a failed check stops the search.
+- **No proof rules out a panic,** which is also how a failed check stops the search. The one exception is
+  about overflow, under "Records".
 
 Each of these is proved, except where it says otherwise.
 
@@ -157,6 +158,9 @@ Records:
 - **No change gives two products one name,** though replacing the book, Undo and Redo can bring back a pair
   that a book had. A refused product leaves the book as it was. That a product with a free name is saved
   is only tested.
+- **In any book that opens, a new job or customer never takes another's place, and its number can't
+  overflow.** Nor can a sale's size, or the most that it allows on an inverter. That the rest of an edited
+  book works is only tested, by changing each number in a backup.
 
 These are only tested:
 
@@ -182,9 +186,11 @@ These are only tested:
   styles. Page breaks and colours were once tried by hand in a PDF from Chromium, which is light even
   on a dark device, though a test's `set_printing` stays dark.
 
-A saved book or a backup is checked as it's read, for figures out of range and missing customers or
-products. A string whose face is missing is let in, and fails. Nothing can tell whether someone has
-edited a sale or an installed job's figures in the file.
+A saved book or a backup is checked as it's read, for figures out of range, missing customers or
+products, a panel with an inverter's id, and a sale of over ten million panels. A string whose face is
+missing is let in, and fails. If a next number has been edited up to the largest that there is, new records
+take the lowest that's free. Nothing can tell whether someone has edited a sale or an installed job's
+figures in the file, and nothing limits how many records it has.
 
 ## What was decided where the brief is silent
 

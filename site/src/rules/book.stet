@@ -6,6 +6,7 @@ import unicode
 import ./design { Design }
 import ./electrics { Conditions }
 import ./job { Customer, CustomerId, Details, Installation, Job, JobNumber, ProductId }
+import ./numbering { lowest_free }
 import ./products { Inverter, Kit, Panel }
 import ./sale { Sale }
 
@@ -31,6 +32,8 @@ pub type Book {
   claim every id, _ in @inverters { Int(id) < @next_id }
   claim every id, _ in @customers { Int(id) < @next_id }
   claim every number, _ in @jobs { number < @next_job }
+  // An id names just one product.
+  claim every id, _ in @panels { not @inverters.has(id) }
   // Nothing that a job needs is ever missing.
   claim every _, job in @jobs { @customers.has(job.details.customer) }
   claim every _, job in @jobs {
@@ -196,7 +199,7 @@ pub fn Book.save_inverter(edit self, id: ProductId?, inverter: Inverter) -> igno
 }
 
 pub fn Book.save_customer(edit self, id: CustomerId?, customer: Customer) -> ignorable CustomerId {
-  claim never panics
+  claim never panics except [lowest_free]
   claim id == result or not (old @customers).has(result)
 
   place = if id is some(known) and @customers.has(known) { known } else { CustomerId(@new_id()) }
@@ -205,8 +208,27 @@ pub fn Book.save_customer(edit self, id: CustomerId?, customer: Customer) -> ign
 }
 
 fn Book.new_id(edit self) -> Int {
+  if @next_id == Int.max_value() { return lowest_free(id => @uses_id(id)) }
   @next_id += 1
   @next_id - 1
+}
+
+// An installed job may still name a product that has been deleted.
+fn Book.uses_id(self, id: Int) -> Bool {
+  product = ProductId(id)
+  @panels.has(product)
+    or @inverters.has(product)
+    or @customers.has(CustomerId(id))
+    or @jobs.any((_, job) => job.panel == product or job.inverter == product)
+}
+
+fn Book.new_job_number(edit self) -> JobNumber {
+  if Int(@next_job) == Int.max_value() {
+    return JobNumber(lowest_free(number => @jobs.has(JobNumber(number))))
+  }
+
+  @next_job += 1
+  @next_job - 1
 }
 
 pub fn Book.set_stock(edit self, id: ProductId, is_in_stock: Bool) {
@@ -229,15 +251,14 @@ pub fn Book.remove_customer(edit self, id: CustomerId) {
 
 // Adds the job as an unsold quote, unless its customer or one of its products isn't in the book.
 pub fn Book.add_quote(edit self, job: Job) -> JobNumber? {
-  claim never panics
+  claim never panics except [lowest_free]
   claim if result is some(number) { not (old @jobs).has(number) }
 
   quote = Job { ..job, installation: none, sale: none }
   if not @customers.has(quote.details.customer) or @kit_for(quote) is none { return none }
 
-  number = @next_job
+  number = @new_job_number()
   @jobs[number] = quote
-  @next_job += 1
   number
 }
 

@@ -70,11 +70,33 @@ test "a saved book reads back, unless it breaks a rule" {
   expect json.try_decode<Book>(`{}`) is none
 }
 
-const thirteen_sold = Sale {
-  panels: 13,
-  panel: SoldProduct { name: "Plain 400", watts: 400 },
-  inverter: SoldProduct { name: "Plain 5K", watts: 5000 },
+test "a counter that has run out gives the lowest number that nothing uses" {
+  var book = book_with([thirteen, thirteen, thirteen])
+  other = book.save_panel(none, Panel { ..fixtures.panel, name: "Other" })
+  book.requote(3, other, fixtures.inverter_id, thirteen)
+  book.install(1, day)
+  book.remove_job(2)
+  book.remove_product(panel_id)
+  var edited = json.decode<Book>(
+    json.encode(book).replace(
+      `"next_id":5,"next_job":4`,
+      `"next_id":9223372036854775807,"next_job":9223372036854775807`,
+    )
+  )
+  expect edited != book and not edited.panels.has(panel_id)
+
+  // The installed job still names panel 1.
+  expect edited.save_customer(none, Customer { name: "Bo" }) == 5
+  for number in [2, 4] {
+    expect edited.add_quote(copy book.jobs[3]) == JobNumber(number)
+  }
 }
+
+const thirteen_sold = Sale(
+  13,
+  SoldProduct { name: "Plain 400", watts: 400 },
+  SoldProduct { name: "Plain 5K", watts: 5000 },
+)
 
 test "a sale outlasts changes to its job and its products, until it's replaced or cancelled" {
   var book = book_with([thirteen])
@@ -87,7 +109,7 @@ test "a sale outlasts changes to its job and its products, until it's replaced o
 
   book.sell(1)
   expect book.jobs[1].sale
-    == Sale { ..thirteen_sold, panels: 12, panel: SoldProduct { name: "Other", watts: 450 } }
+    == Sale(12, SoldProduct { name: "Other", watts: 450 }, thirteen_sold.inverter)
   book.cancel_sale(1)
   expect book.jobs[1].sale is none
 }
@@ -114,12 +136,16 @@ test "installing keeps a sale or the lack of one for good, and a copy isn't sold
   expect book.jobs.values().map(job => job.sale) == [some(thirteen_sold), none, none]
 }
 
-test "a saved sale reads back, unless it has no panels" {
+test "a saved sale reads back, unless it has no panels, or over ten million" {
   var book = book_with([thirteen])
   book.sell(1)
   saved = json.encode(book)
   expect json.try_decode<Book>(saved) == book
   expect json.try_decode<Book>(saved.replace(`"sale":{"panels":13`, `"sale":{"panels":0`)) is none
+  for (count, is_read) in [(10_000_000, true), (10_000_001, false)] {
+    edited = saved.replace(`"sale":{"panels":13`, `"sale":{"panels":` + "{count}")
+    expect (json.try_decode<Book>(edited) is not none) == is_read
+  }
 }
 
 test "a book that was saved before there were sales opens with nothing sold" {

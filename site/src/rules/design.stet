@@ -1,5 +1,6 @@
 // A job's roof faces and strings, and the check that each string has to pass.
 import ./electrics { Conditions, ExactAmps, ExactVolts }
+import ./numbering { lowest_free }
 import ./products { Kit }
 import ./roof { Face }
 
@@ -172,7 +173,8 @@ pub fn Design.add_string(edit self, kit: Kit) {
   }
 
   panels = min(room, electrics.longest_string(kit, @conditions)).clamp(1, max_length)
-  label = (@strings.keys().max() else 0) + 1
+  highest = @strings.keys().max() else 0
+  label = highest.checked_add(1) else lowest_free(other => @strings.has(other))
   @strings[label] = PanelString { face, input, panels }
 }
 
@@ -182,8 +184,8 @@ pub fn Design.replace_string(edit self, label: Int, string: PanelString) {
 
 pub fn Design.remove_string(edit self, label: Int) { @strings.retain((other, _) => other != label) }
 
-// A form may still be open for a face that has gone, so no face may get an id that another once had.
-// A counter would be wound back by Undo or a backup, so the id is drawn at random.
+// A form may still be open for a face that has gone, so no face may get an id that another once
+// had. A counter would be wound back by Undo or a backup, so the id is drawn at random.
 pub fn new_face_id() -> FaceId { FaceId(Random.below(1 << 50)) }
 
 pub fn Design.replace_face(edit self, id: FaceId, face: Face) {

@@ -189,11 +189,11 @@ fn expect_the_best_when_sold(quoted: Design, kit: Kit, wirings: [Design], wanted
     rated = max(50, count * watts * [50, 70, 75, 80, 100][dice.below(5)] / 100)
     var rerated = copy kit
     rerated.inverter.watts = [rated, rated, max(50, rated / 2), rated + 300][dice.below(4)]
-    sold = Sale {
-      panels: count,
-      panel: SoldProduct { name: "Old panel", watts },
-      inverter: SoldProduct { name: "Old inverter", watts: rated },
-    }
+    sold = Sale(
+      count,
+      SoldProduct { name: "Old panel", watts },
+      SoldProduct { name: "Old inverter", watts: rated },
+    )
 
     expect_its_verdicts(quoted, rerated, sold, best_by_size)
   }

@@ -1,8 +1,13 @@
 // What a customer agreed to buy, and the limits that this puts on a swap.
+import json { Json }
 import ./design { Design }
 import ./products { Inverter, Kit, Name, Watts }
 
 pub type PanelCount = Int where it >= 1
+
+// This keeps a sale's sums from overflowing. It would take a job of over 100,000 strings to reach
+// it.
+const max_sold_panels = 10_000_000
 
 // The percentage by which a swap may leave an array over or under its sold size.
 pub const max_margin = 10
@@ -11,15 +16,27 @@ pub type Margin = Int where 0 <= it <= max_margin
 // A product as it was at the sale. It's a copy, so it outlasts edits to the product, and deletion.
 pub data SoldProduct { name: Name, watts: Watts }
 
-pub data Sale { panels: PanelCount, panel: SoldProduct, inverter: SoldProduct }
+pub type Sale {
+  pub readonly panels: PanelCount,
+  pub readonly panel: SoldProduct,
+  pub readonly inverter: SoldProduct,
+}
+  claim @panels <= max_sold_panels
+
+pub Sale is Json
+
+pub fn Sale.new(panels: PanelCount, panel: SoldProduct, inverter: SoldProduct) -> Sale {
+  if panels > max_sold_panels { panic("no sheet can show that many strings") }
+  Sale { panels, panel, inverter }
+}
 
 // A design with no strings has nothing to sell.
 pub fn Sale.of(design: Design, kit: Kit) -> Sale? {
-  Sale {
-    panels: try PanelCount.of(design.panel_count()),
-    panel: SoldProduct { name: kit.panel.name, watts: kit.panel.watts },
-    inverter: SoldProduct { name: kit.inverter.name, watts: kit.inverter.watts },
-  }
+  Sale(
+    try PanelCount.of(design.panel_count()),
+    SoldProduct { name: kit.panel.name, watts: kit.panel.watts },
+    SoldProduct { name: kit.inverter.name, watts: kit.inverter.watts },
+  )
 }
 
 pub spec fn Sale.describes(self, design: Design, kit: Kit) -> Bool {

@@ -27,7 +27,11 @@ pub view PanelForm(id: ProductId?, on.close) {
     on.close()
   }
 
-  <FormDialog title={if id is none { "New panel" } else { "Panel" }} record={@saved?.name} on.close={on.close()}>
+  <FormDialog
+    title={if id is none { "New panel" } else { "Panel" }}
+    record={@saved?.name}
+    on.close={on.close()}
+  >
     <form edits={edit @draft} key={id} on.submit={save(form)}>
       <p class="muted">
         "Use the datasheet's STC figures. Quotes follow them, and installed jobs keep their own."
@@ -80,7 +84,11 @@ pub view InverterForm(id: ProductId?, on.close) {
     on.close()
   }
 
-  <FormDialog title={if id is none { "New inverter" } else { "Inverter" }} record={@saved?.name} on.close={on.close()}>
+  <FormDialog
+    title={if id is none { "New inverter" } else { "Inverter" }}
+    record={@saved?.name}
+    on.close={on.close()}
+  >
     <form edits={edit @draft} key={id} on.submit={save(form)}>
       <div class="pairs">
         <Field label="Make and model"><input value={edit @draft.name} autofocus/></Field>

@@ -10,7 +10,8 @@ pub view PressWatcher() {
   task watch_presses {
     _tidy = on_exit(() => pad_page(0.0, 0.0))
     window.on_pointerdown(
-      event => @pressed = event.target?.as<Element>()?.closest("main :is(a, button, input, select)"),
+      event => @pressed =
+        event.target?.as<Element>()?.closest("main :is(a, button, input, select)"),
       capture: true,
     )
     window.on_keydown(_ => @pressed = none, capture: true)
