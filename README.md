@@ -17,10 +17,10 @@ which quotes survive each possible replacement. It runs in the browser, with no 
 
 The book is kept only in this browser, so download a backup now and then. Undo goes back up to 100
 changes, until the page is reloaded or another tab changes the book. If a change can't be saved, every
-screen says so, and the next change tries again. But once another tab has saved, a tab with unsaved changes
-refuses every change, Undo and Redo until it's reloaded, which drops them. Its warning says so, and its
-backup can still be downloaded, though that lacks the other tab's changes. A saved book that can't be read can be downloaded in Settings, even after it has been
-saved over.
+screen says so, and the next change tries again. But once another tab has saved, a tab with unsaved
+changes refuses every change, Undo and Redo until it's reloaded, which drops them. Its warning says so,
+and its backup can still be downloaded, though that lacks the other tab's changes. A saved book that can't
+be read can be downloaded in Settings, even after it has been saved over.
 
     stet run --watch                  # serves the page
     stet prove --thorough
@@ -29,14 +29,6 @@ saved over.
 
 Serve site/dist at the top of a site, with index.html for unknown paths. The page is written in
 Stet, whose pages are experimental, and it has been tried only in Chromium.
-
-## A question for the owner
-
-**Should "Swap to the nearest" be able to take a sold job outside its margin?** Today it can't. The
-button was asked for on every card that gives a nearest, whatever the leeway. But a sold job's nearest is
-always outside the margin, and a swap must never leave it there, nor change its sale. So its card shows
-the wiring, with the button disabled, and says why. If the customer agrees to that size, widen the
-margin, or change the job on its sheet and mark it as sold again.
 
 ## What the owner has decided
 
@@ -48,6 +40,9 @@ margin, or change the job on its sheet and mark it as sold again.
   many panels it gains or loses, and whatever the leeway. It doesn't ask first, and one Undo takes it
   back. Its message gives the new count and size. If the swap can't be made, nothing changes, and the
   page says why.
+- **"Swap to the nearest" never takes a sold job outside its margin.** A sold job's nearest is always
+  outside it, so its card shows the wiring, with the button disabled, and says why. If the customer agrees
+  to that size, widen the margin, or change the job on its sheet and mark it as sold again.
 - **A sale records what the customer agreed to.** Any quote with strings can be sold, passing or not.
   The sale keeps the panel count, and the names and watts of the panel and inverter, and its size is the
   count times the panel's watts. Until the job is installed it can be cancelled, or replaced by marking
@@ -88,6 +83,22 @@ margin, or change the job on its sheet and mark it as sold again.
   strings. On four faces and six inputs that took 1 second for 227 panels, 3 for 303 and 9 for 757, and
   the swap screen does it for each replacement.
 - **The Print button, page breaks and colours have no test,** so a change could break them unnoticed.
+
+## Limits
+
+The owner has accepted these:
+
+- Removing a string or a face gives no message.
+- A swap that can't be saved is still announced, with the warning at the top of the page.
+- Settings offers only the first book that was set aside as unreadable.
+- A job can't be copied once its product is deleted.
+- Restoring an older backup can reuse a job number.
+- A dozen faces and many replacements make the swap screen slow.
+
+One more follows from reusing numbers. A form knows its record by number, so it can come to show a
+different one if another tab replaces the book, or undoes an addition and makes another while this tab is
+asleep. That can't happen to a newly added face, which gets a random number. It can to a product, a
+customer, a copied job, and a face from the sample or an older book.
 
 ## The check
 
@@ -180,6 +191,8 @@ These are only tested:
 - Saving, and the order of Undo's steps, including in two tabs at once. So it's only tested that no tab
   swaps or rewires a job that another has saved as installed: a tab that has missed another's save refuses
   its next change, or every change if it has unsaved ones.
+- That pressing + or − again in the same spot changes only that string, and that a press after typing a
+  length does both. That's tried in Chromium, with a mouse and an emulated touch screen, and not on a phone.
 - All that the screens show and do, including which jobs and which replacement are selected, the wording,
   the drawings and backups.
 - The printed sheet's words and figures, and that they fit the width of A4, under Chromium's print
