@@ -199,3 +199,17 @@ test "+ and − count from a length that's been typed, as far as its limits" {
     }
   }
 }
+
+test "a tap that's refused, and brings in another tab's change, leaves + in its spot too" {
+  tab = open_crowded_job(390, 844)
+  scroll_to(tab, "Add a panel to string 2", 700.0)
+  var theirs = saved_in(tab)
+  theirs.redesign(3, (edit design) => design.strings[1].panels = 15)
+  tab.store(:unsent, "book", json.encode(theirs), is_heard: false)
+
+  before = spot_on(tab, "Add a panel to string 2")
+  before.tap(tab)
+  wait(1s)
+  expect lengths(tab, 3) == [15, 7, 5] and shown_lengths(tab) == [15, 7, 5]
+  expect (spot_on(tab, "Add a panel to string 2").y - before.y).abs() < 1.0
+}
