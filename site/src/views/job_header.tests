@@ -1,4 +1,4 @@
-import test_tabs { css, open_blank_tab, open_tab, wait }
+import test_tabs { css, open_blank_tab, open_tab, role, wait }
 import time
 import ./steps { fill, wattle_swap }
 
@@ -125,4 +125,36 @@ test "a job is deleted only after a yes, and its number isn't used again" {
   tab.click("More")
   tab.click("Copy to a new quote")
   expect tab.address() == "/jobs/10"
+}
+
+test "a job is moved to another customer, which frees the first to be deleted" {
+  tab = open_tab("/jobs/3")
+  for label in ["More", "Edit details and notes"] { tab.click(label) }
+  tab.type("Customer", "Josie Tran")
+  tab.click("Save")
+  expect tab.texts(css("hgroup > *"))
+    == ["Josie Tran", "Job 3 · 14 Sturt St, Ballarat VIC · 02 5550 0174"]
+
+  tab.click(role(:link, "Customers"))
+  her_job = "Job 3 · 14 Sturt St, Ballarat VIC"
+  expect tab.texts(css("tr:has(a[href='/jobs/3']) :is(.link, a)"))
+    == ["Josie Tran", her_job, "Job 8 · 27 Range St, Toowoomba QLD"]
+  for label in ["Linh Nguyen", "Delete"] { tab.click(label) }
+  expect tab.count(css("tbody tr")) == 8 and not tab.is_visible("Linh Nguyen")
+
+  for label in ["Undo", "Undo", her_job] { tab.click(label) }
+  expect tab.texts(css("h1")) == ["Linh Nguyen"]
+}
+
+test "a job whose product has been deleted isn't copied, and uses up no number" {
+  tab = open_tab("/products")
+  for label in ["Mulga 370", "Delete"] { tab.click(label) }
+  for (job, address, message) in [
+    (1, "/jobs/1", "This job can't be copied, since one of its products has been deleted."),
+    (2, "/jobs/10", "This is the copy, job 10."),
+  ] {
+    tab.visit("/jobs/{job}")
+    for label in ["More", "Copy to a new quote"] { tab.click(label) }
+    expect tab.address() == address and tab.has_text(css(".toast"), message)
+  }
 }

@@ -19,6 +19,19 @@ test "an inverter with fewer inputs fails the string that's left over" {
   expect tab.texts(css(".fault")) == ["Input B isn't on the Wren 3K."]
 }
 
+test "a string's missing input is offered only until the string is moved off it" {
+  tab = open_tab("/jobs/3")
+  tab.type("Inverter", "Wren 3K")
+  choices = css("[aria-label='Input of string 2'] option")
+  current_notes = css(".figures > :last-child small")
+  expect tab.texts(choices) == ["Input A", "Input B (missing)"]
+  expect tab.texts(current_notes) == ["limit 17.50 A", "no input"]
+
+  tab.type("Input of string 2", "Input A")
+  expect tab.texts(choices) == ["Input A"]
+  expect tab.texts(current_notes) == List.filled(2, Text("34.75 A in parallel, limit 17.50 A"))
+}
+
 test "products that can't work together get no suggestion" {
   tab = open_tab("/jobs/6")
   tab.type("Panel", "Jarrah 475")

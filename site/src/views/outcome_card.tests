@@ -113,6 +113,26 @@ test "a job that was sold over four thirds of its inverter may stay at that rati
   expect verdict_on(tab, 3) == ["fine", "9 (A)", "7 (B)", "7.04 kW"]
 }
 
+test "one watt of an inverter's rating decides whether a sold job has a nearest at all" {
+  set_time_limit(120s)
+  tab = open_tab("/jobs/3")
+  tab.click("Mark sold")
+  set_power(tab, "Wren 3K", 989)
+  try_swap(tab, "Kestrel 5K", "Wren 3K")
+  expect verdict_on(tab, 3) == [
+    "unworkable",
+    "The smallest wiring that passes has 3 panels, or 1320 W, but the array on the Wren 3K may only be up to 1318 W.",
+  ]
+  expect on_card(tab, 3, ":is(.only-nearest, dd, button)") == []
+
+  set_power(tab, "Wren 3K", 990)
+  try_swap(tab, "Kestrel 5K", "Wren 3K")
+  expect on_card(tab, 3, ":is(.only-nearest, dd, button)") == [
+    "Only the nearest wiring", "8 (A) → 3 (A)", "7 (B) → none", "338.9 V → 127.1 V", "15 → 3",
+    "6.60 kW → 1.32 kW", "Swap to the nearest",
+  ]
+}
+
 test "a sold job's south-west face gains no panels, even to reach the sold size" {
   set_time_limit(120s)
   tab = open_tab("/jobs/3")

@@ -57,6 +57,20 @@ test "an inverter is entered with a rating for each input" {
     == ["120", "550", "32.00 / 16.00"]
 }
 
+test "an inverter's form takes one to six inputs, and refuses an MPPT voltage at its maximum" {
+  tab = open_tab("/products")
+  tab.click("Wren 3K")
+  expect tab.is_visible("Used in 1 quote") and tab.is_disabled("Remove the last")
+  for button in ["Add an MPPT input", "Remove the last"] {
+    for _ in 0..5 { tab.click(button) }
+    expect tab.is_disabled(button)
+  }
+
+  fill(tab, "Lowest MPPT voltage", "500")
+  tab.click("Save")
+  expect tab.has_text(css("dialog"), "The lowest MPPT voltage has to be under the maximum voltage.")
+}
+
 test "a corrected datasheet changes a quote, and not an installed job" {
   tab = open_tab("/products")
   tab.click("Banksia 440")

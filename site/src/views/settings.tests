@@ -1,4 +1,4 @@
-import test_tabs { css, open_tab, role }
+import test_tabs { css, open_blank_tab, open_tab, role, wait }
 import ./errands
 import ./steps { fill }
 
@@ -40,6 +40,18 @@ test "a backup carries the book to another device" {
   phone.click("Replace")
   phone.visit("/jobs/9")
   expect phone.value("Panels in string 1") == "13"
+}
+
+test "a backup is named for the installer's own day" {
+  // A test begins on 1 March at 09:00 UTC, which is 20:00 in Sydney.
+  tab = open_blank_tab()
+  tab.set_time_zone("Australia/Sydney")
+  tab.visit("/settings")
+  tab.click("Download")
+  wait(5h)
+  tab.click("Download")
+  expect tab.downloads().map(file => file.name)
+    == ["job-book-2027-03-01.json", "job-book-2027-03-02.json"]
 }
 
 test "a backup that's refused for another tab's change can be chosen again" {

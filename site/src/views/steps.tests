@@ -44,9 +44,9 @@ pub fn on_card(tab: BrowserTab, number: Int, part: Str) -> List<Text> {
   tab.texts(css(".outcome:has(a[href='/jobs/{number}']) {part}"))
 }
 
-pub fn set_power(tab: BrowserTab, panel: Str, watts: Int) {
+pub fn set_power(tab: BrowserTab, product: Str, watts: Int) {
   tab.visit("/products")
-  tab.click(panel)
-  fill(tab, "Power", "{watts}")
+  tab.click(product)
+  fill(tab, if tab.is_visible(css("dialog h2", text: "Panel")) { "Power" } else { "Rated" }, "{watts}")
   tab.click("Save")
 }

@@ -81,6 +81,19 @@ test "a link to a product that has gone falls back to one that's there" {
   expect piles(tab)[2] == "Harpreet Singh"
 }
 
+test "a product with nothing to replace it has its quotes listed, and no cards" {
+  tab = open_tab("/jobs/9")
+  for label in ["More", "Delete job", "Delete", role(:link, "Products")] { tab.click(label) }
+  for panel in ["Wattle 435", "Mallee 455", "Jarrah 475", "Mulga 370"] {
+    for label in [panel, "Delete"] { tab.click(label) }
+  }
+
+  tab.click(role(:link, "Swap"))
+  expect tab.texts(css("tbody tr > :nth-child(3)")) == ["3", "4", "5", "6", "7", "8"]
+  expect tab.count(css(".outcome, .candidate")) == 0
+  expect tab.is_visible("Add another product of this kind to try.")
+}
+
 test "undoing a swap puts its jobs back in their piles" {
   tab = open_tab(wattle_swap)
   before = piles(tab)
