@@ -1,12 +1,26 @@
 // The page at the largest sizes that one installer would reach.
 import test_tabs { css }
-import ./rules/design { FaceId }
+import ./rules/book { Book }
+import ./rules/design { Design, FaceId }
 import ./rules/fixtures { book_with, day, design_of }
 import ./rules/job { JobNumber }
-import ./rules/products { Input, Inverter, Panel }
+import ./rules/products { Input, Inverter, Panel, Watts }
 import ./views/steps { open_with }
 
 with test_tabs
+
+// The book has one job, whose inverter takes three strings on each of six inputs, up to 1,000 V.
+fn book_with_six_inputs(design: Design, watts: Watts = 5000) -> Book {
+  var book = book_with([design])
+  book.save_inverter(fixtures.inverter_id, Inverter {
+    ..fixtures.inverter,
+    watts,
+    max_volts: 1000,
+    inputs: List.filled(6, Input { max_amps: 40, sockets: 3 }),
+  })
+
+  book
+}
 
 test "a swap is tried on the hundred quotes in a book of a thousand jobs" {
   set_time_limit(120s)
@@ -23,15 +37,7 @@ test "a swap is tried on the hundred quotes in a book of a thousand jobs" {
 
 test "a 100 kW roof with six inputs gets its strings" {
   set_time_limit(120s)
-  var large = book_with([design_of([90, 90, 80, 70], [(1, 0, 10)])])
-  inputs = List.filled(6, Input { max_amps: 40, sockets: 3 })
-  large.save_inverter(fixtures.inverter_id, Inverter {
-    ..fixtures.inverter,
-    max_volts: 1000,
-    inputs,
-  })
-
-  tab = open_with(large, "/jobs/1")
+  tab = open_with(book_with_six_inputs(design_of([90, 90, 80, 70], [(1, 0, 10)])), "/jobs/1")
   tab.click("Suggest strings")
   tab.type("Panels wanted", "250")
   tab.click("Use these strings")
@@ -42,12 +48,7 @@ test "a 100 kW job is swapped without adding to its south face" {
   set_time_limit(120s)
   var design = design_of([90, 90, 80, 70], List.filled_by(12, i => (i / 3 + 1, i / 3, 21)))
   design.faces[FaceId(1)].direction = :south
-  var large = book_with([design])
-  large.save_inverter(fixtures.inverter_id, Inverter {
-    ..fixtures.inverter,
-    max_volts: 1000,
-    inputs: List.filled(6, Input { max_amps: 40, sockets: 3 }),
-  })
+  var large = book_with_six_inputs(design)
 
   // A string has at most 18 of these, so four inputs take 216, and the other two make up the rest.
   large.save_panel(none, Panel { ..fixtures.panel, name: "Other", voc: 50 })
@@ -79,14 +80,7 @@ test "a job that was sold at 100 kW gets there with a smaller panel" {
   set_time_limit(120s)
   var design = design_of([90, 90, 80, 70], List.filled_by(12, i => (i / 3 + 1, i / 3, 21)))
   design.faces[FaceId(1)].direction = :south
-  var large = book_with([design])
-  large.save_inverter(fixtures.inverter_id, Inverter {
-    ..fixtures.inverter,
-    watts: 80_000,
-    max_volts: 1000,
-    inputs: List.filled(6, Input { max_amps: 40, sockets: 3 }),
-  })
-
+  var large = book_with_six_inputs(design, watts: 80_000)
   large.sell(1)
   large.save_panel(none, Panel { ..fixtures.panel, name: "Other", watts: 360 })
   tab = open_with(large, "/swap")
@@ -114,12 +108,7 @@ test "a hundred unworkable quotes show their nearest, and one is swapped to it" 
 test "a 100 kW job is swapped to its nearest" {
   set_time_limit(120s)
   strings = List.filled_by(12, i => (i / 3 + 1, i / 3, 21))
-  var large = book_with([design_of([63, 63, 63, 63], strings)])
-  large.save_inverter(fixtures.inverter_id, Inverter {
-    ..fixtures.inverter,
-    max_volts: 1000,
-    inputs: List.filled(6, Input { max_amps: 40, sockets: 3 }),
-  })
+  var large = book_with_six_inputs(design_of([63, 63, 63, 63], strings))
 
   // One input takes at most 54 of these, so only the two faces that get a second can stay full.
   large.save_panel(none, Panel { ..fixtures.panel, name: "Other", voc: 50 })

@@ -6,15 +6,14 @@ import ./rules/fixtures { day }
 import ./rules/job { ProductId }
 import ./rules/products { Hundredths, Panel }
 import ./views/errands { Errand }
-import ./views/steps { fill, open_with, saved_in }
+import ./views/steps { fill, open_with, saved_in, store_book }
 
 with test_tabs
 
-// A tab that's frozen in the background doesn't hear of another tab's writes.
 fn install_unheard(tab: BrowserTab, number: JobNumber) -> Book {
   var theirs = saved_in(tab)
   theirs.install(number, day)
-  tab.store(:unsent, "book", json.encode(theirs), is_heard: false)
+  store_book(tab, theirs, is_heard: false)
   theirs
 }
 
@@ -44,7 +43,7 @@ test "a tab that has missed a corrected Voc doesn't put the old one back" {
   tab = open_tab("/products")
   var theirs = saved_in(tab)
   theirs.save_panel(ProductId(1), Panel { ..copy theirs.panels[1], voc: 40 })
-  tab.store(:unsent, "book", json.encode(theirs), is_heard: false)
+  store_book(tab, theirs, is_heard: false)
   tab.click("Banksia 440")
   fill(tab, "Length", "1800")
   tab.click("Save")
@@ -82,7 +81,7 @@ test "a job's form either saves or stays open and says why, when another tab ins
   errand.prepare(tab)
   var theirs = saved_in(tab)
   theirs.install(3, day)
-  tab.store(:unsent, "book", json.encode(theirs))
+  store_book(tab, theirs)
   errand.finish(tab)
   expect (saved_in(tab) == theirs) == tab.is_visible(css("dialog", showing: "this wasn't saved"))
 }
@@ -207,7 +206,7 @@ test "once another tab has saved, no control changes an unsaved book, and each s
   errand.prepare(tab)
   var theirs = sample.sample_book()
   theirs.install(9, day)
-  tab.store(:unsent, "book", json.encode(theirs), is_heard: index % 2 == 0)
+  store_book(tab, theirs, is_heard: index % 2 == 0)
   errand.finish(tab)
   expect tab.is_visible(overtaken_warning) and not tab.is_visible(css(".toast"))
   expect tab.has_text(css(if errands.forms.has(errand) { "dialog" } else { "body" }), "Nothing was")

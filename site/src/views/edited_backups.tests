@@ -8,7 +8,7 @@ import ../rules/ranking
 import ../rules/swap { Swap }
 import ../wording
 import ./job_list
-import ./steps { fill, sample_with_sold, saved_in }
+import ./steps { choose_backup, fill, sample_with_sold, saved_in }
 
 const backup = json.encode(sample_with_sold([3]))
 
@@ -19,8 +19,7 @@ fn edited(part: Str, replacement: Str) -> Text {
 
 // Returns whether the backup was taken.
 fn restore(tab: BrowserTab, text: Str) -> Bool {
-  tab.add_file("book.json", "application/json", text.bytes)
-  tab.type(css("input[type=file]"), "book.json")
+  choose_backup(tab, text.bytes)
   if not tab.is_visible(css("dialog")) {
     expect tab.has_text(css(".toast"), "Nothing has changed.") and tab.is_disabled("Undo")
     return false

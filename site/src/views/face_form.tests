@@ -1,5 +1,5 @@
-import test_tabs { BrowserTab, css, open_tab, role, wait }
-import ./steps { fill, saved_in }
+import test_tabs { css, open_tab, role, wait }
+import ./steps { add_face, fill, saved_in, store_book }
 
 with test_tabs
 
@@ -47,18 +47,12 @@ test "a blank form says what's missing" {
   expect tab.count(css(".field-error")) == 3
 }
 
-fn add_face(tab: BrowserTab, name: Str) {
-  tab.click("Add face")
-  for (label, text) in [("Name", name), ("gutter", "6"), ("slope", "4")] { fill(tab, label, text) }
-  tab.click("Save")
-}
-
 test "a form whose face another tab has removed says so, and leaves the next face alone" {
   (tab, other) = (open_tab("/jobs/3"), open_tab("/jobs/3"))
   tab.click("Edit West roof")
   if each(true, false) { fill(tab, "gutter", "5") }
   for label in ["Edit West roof", "Remove, with its strings"] { other.click(label) }
-  add_face(other, "Garage")
+  add_face(other, "Garage", "6", "4")
   other.click("Add string")
 
   // She may be a while in the other tab.
@@ -78,8 +72,8 @@ test "however a face goes, its form can't reach one that's just like it, even in
   // The other tab has a browser of its own, so this one sees nothing but the book that it ends
   // with.
   (tab, other) = (open_tab("/jobs/3"), open_tab("/jobs/3", browser: "other"))
-  add_face(other, "Garage")
-  tab.store(:unsent, "book", other.stored(:unsent, "book"))
+  add_face(other, "Garage", "6", "4")
+  store_book(tab, saved_in(other))
   tab.click("Edit Garage")
   fill(tab, "gutter", "5")
   ways_to_go: List<List<Text>> = [
@@ -90,9 +84,9 @@ test "however a face goes, its form can't reach one that's just like it, even in
   for label in ways_to_go[each(0..ways_to_go.size)] { other.click(label) }
 
   other.visit("/jobs/3")
-  add_face(other, "Garage")
+  add_face(other, "Garage", "6", "4")
   (is_heard, button) = each((true, ""), (false, "Save"), (false, "Remove, with its strings"))
-  tab.store(:unsent, "book", other.stored(:unsent, "book"), is_heard: is_heard)
+  store_book(tab, saved_in(other), is_heard: is_heard)
   if not is_heard { tab.click(button) }
   expect not tab.is_visible(css("dialog")) and tab.has_text(css(".toast"), "Garage has gone")
   expect saved_in(tab) == saved_in(other)

@@ -1,4 +1,3 @@
-import json
 import test_tabs { css, open_tab, role }
 import ../rules/book { Book }
 import ../rules/fixtures
@@ -6,7 +5,7 @@ import ../rules/job { Customer }
 import ../rules/products { Inverter, Panel }
 import ../sample
 import ./errands
-import ./steps { fill, open_with, saved_in }
+import ./steps { fill, open_with, saved_in, store_book }
 
 with test_tabs
 
@@ -78,9 +77,7 @@ test "a form closes, and says why, before another tab can give its record's plac
   tab.click(role(:button, "First"))
 
   // The other tab undoes the addition, and makes another.
-  for theirs in [sample.sample_book(), sample_with(record, "Second")] {
-    tab.store(:unsent, "book", json.encode(theirs))
-  }
+  for theirs in [sample.sample_book(), sample_with(record, "Second")] { store_book(tab, theirs) }
 
   if tab.is_visible(css("dialog")) { tab.click("Delete") }
   expect saved_in(tab) == sample_with(record, "Second")

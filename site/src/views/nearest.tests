@@ -1,10 +1,11 @@
 // The nearest wiring on an unworkable job's card, and the button that swaps to it.
-import json
 import test_tabs { BrowserTab, css, open_tab }
 import ../rules/job { JobNumber }
 import ../sample
 import ../wording
-import ./steps { on_card, open_with, sample_with_sold, saved_in, try_panel, try_swap, wattle_swap }
+import ./steps {
+  on_card, open_with, sample_with_sold, saved_in, store_book, try_panel, try_swap, wattle_swap,
+}
 
 with test_tabs
 
@@ -176,7 +177,7 @@ test "when no job is workable, each that has a nearest can be swapped by itself"
 test "a job that another tab has just sold isn't swapped to its nearest, and the page says why" {
   tab = open_tab(wattle_swap)
   theirs = sample_with_sold([6])
-  tab.store(:unsent, "book", json.encode(theirs), is_heard: false)
+  store_book(tab, theirs, is_heard: false)
   tab.click(button_for(6))
   expect saved_in(tab) == theirs and not tab.has_text(css("body"), "Swapped job")
   expect tab.has_text(css("body"), "Another tab has changed the book")

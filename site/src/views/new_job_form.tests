@@ -1,5 +1,5 @@
 import test_tabs { css, open_tab }
-import ./steps { fill }
+import ./steps { add_face, fill }
 
 with test_tabs
 
@@ -15,12 +15,7 @@ test "a job goes from a name and an address to strings that pass" {
   expect tab.address() == "/jobs/10" and tab.is_disabled("Add string")
   expect tab.texts(css(".totals dd")) == ["No strings", "0.00 kW", "3 to 10", "0%"]
 
-  tab.click("Add face")
-  for (label, text) in [("Name", "Main"), ("gutter", "10"), ("slope", "4")] {
-    fill(tab, label, text)
-  }
-
-  tab.click("Save")
+  add_face(tab, "Main", "10", "4")
   tab.click("Suggest strings")
   tab.click("Use these strings")
   expect tab.texts(css(".totals dd")) == ["Passes", "6.53 kW", "3 to 10", "131%"]

@@ -1,10 +1,9 @@
 // Presses on a job's sheet, which grows and shrinks as its strings change. These press a spot of
 // the screen, as a person does, and not whatever has a certain label.
-import json
 import random
 import test_tabs { BrowserTab, css, open_blank_tab, wait }
 import ../rules/job { JobNumber }
-import ./steps { sample_with_sold, saved_in }
+import ./steps { sample_with_sold, saved_in, store_book }
 
 with test_tabs
 
@@ -118,7 +117,7 @@ fn open_crowded_job(width: Int, height: Int) -> BrowserTab {
   })
 
   tab = open_device(width, height, "/")
-  tab.store(:unsent, "book", json.encode(book))
+  store_book(tab, book)
   tab.visit("/jobs/3")
   tab
 }
@@ -205,7 +204,7 @@ test "a tap that's refused, and brings in another tab's change, leaves + in its 
   scroll_to(tab, "Add a panel to string 2", 700.0)
   var theirs = saved_in(tab)
   theirs.redesign(3, (edit design) => design.strings[1].panels = 15)
-  tab.store(:unsent, "book", json.encode(theirs), is_heard: false)
+  store_book(tab, theirs, is_heard: false)
 
   before = spot_on(tab, "Add a panel to string 2")
   before.tap(tab)

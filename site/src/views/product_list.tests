@@ -1,7 +1,7 @@
 import json
 import test_tabs { BrowserTab, css, open_tab }
 import ../sample
-import ./steps { fill, open_with, sample_with_sold }
+import ./steps { choose_backup, fill, open_with, sample_with_sold }
 
 with test_tabs
 
@@ -134,8 +134,7 @@ test "a product is saved under its own name, however that's written" {
 fn restore_namesakes() -> BrowserTab {
   backup = json.encode(sample.sample_book()).replace("Mallee 455", "Wattle 435")
   tab = open_tab("/settings")
-  tab.add_file("book.json", "application/json", backup.bytes)
-  tab.type(css("input[type=file]"), "book.json")
+  choose_backup(tab, backup.bytes)
   tab.click("Replace")
   tab
 }

@@ -1,7 +1,7 @@
 import json
 import test_tabs { BrowserTab, css, open_tab, role, wait }
 import ../rules/fixtures
-import ./steps { open_with, sample_with_sold, set_power }
+import ./steps { choose_backup, open_with, sample_with_sold, set_power, store_book }
 
 with test_tabs
 
@@ -42,8 +42,7 @@ test "an installed job's sale stays on its sheet, is locked, and comes back from
   for label in [role(:link, "Settings"), "Download"] { tab.click(label) }
 
   phone = open_tab("/settings", browser: "phone")
-  phone.add_file("book.json", "application/json", tab.downloads()[0].body)
-  phone.type(css("input[type=file]"), "book.json")
+  choose_backup(phone, tab.downloads()[0].body)
   phone.click("Replace")
   phone.visit("/jobs/3")
   expect sale_on(phone) == [first_sale, no_difference]
@@ -103,7 +102,7 @@ test "a tab that has missed an installation can't cancel or replace its sale" {
   tab.click("Take a panel from string 1")
   var theirs = sample_with_sold([3])
   theirs.install(3, fixtures.day)
-  tab.store(:unsent, "book", json.encode(theirs), is_heard: false)
+  store_book(tab, theirs, is_heard: false)
   tab.click(each("Cancel sale", "Mark sold again"))
   expect tab.stored(:unsent, "book") == json.encode(theirs)
   expect tab.texts(css(".toast")).all(toast => not toast.contains("The sale has been"))

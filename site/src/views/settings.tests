@@ -1,6 +1,6 @@
 import test_tabs { css, open_blank_tab, open_tab, role, wait }
 import ./errands
-import ./steps { fill }
+import ./steps { choose_backup, fill, store_book }
 
 with test_tabs
 
@@ -34,8 +34,7 @@ test "a backup carries the book to another device" {
   tab.click("Download")
 
   phone = open_tab("/settings", browser: "phone")
-  phone.add_file("book.json", "application/json", tab.downloads()[0].body)
-  phone.type(css("input[type=file]"), "book.json")
+  choose_backup(phone, tab.downloads()[0].body)
   expect phone.is_visible("Replace this book with a backup of 9 jobs?")
   phone.click("Replace")
   phone.visit("/jobs/9")
@@ -56,10 +55,9 @@ test "a backup is named for the installer's own day" {
 
 test "a backup that's refused for another tab's change can be chosen again" {
   tab = open_tab("/settings")
-  tab.add_file("book.json", "application/json", json.encode(sample.sample_book()).bytes)
-  tab.store(:unsent, "book", json.encode(Book()), is_heard: false)
+  store_book(tab, Book(), is_heard: false)
   for answer in ["Another tab has changed the book.", "The book has been replaced."] {
-    tab.type(css("input[type=file]"), "book.json")
+    choose_backup(tab, json.encode(sample.sample_book()).bytes)
     tab.click("Replace")
     expect tab.has_text(css("body"), answer)
   }
@@ -67,8 +65,7 @@ test "a backup that's refused for another tab's change can be chosen again" {
 
 test "another kind of file changes nothing" {
   tab = open_tab("/settings")
-  tab.add_file("other.json", "application/json", each(`{}`, "hello").bytes)
-  tab.type(css("input[type=file]"), "other.json")
+  choose_backup(tab, each(`{}`, "hello").bytes)
   expect tab.has_text(css(".toast"), "Nothing has changed.") and tab.is_disabled("Undo")
 }
 

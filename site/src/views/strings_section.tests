@@ -1,8 +1,7 @@
-import json
 import random
 import test_tabs { BrowserTab, css, open_tab, wait }
 import ../rules/fixtures { book_with, day, design_of }
-import ./steps { open_with }
+import ./steps { open_with, store_book }
 
 with test_tabs
 
@@ -163,7 +162,7 @@ test "and so it is when another tab changes, removes or locks the string that's 
     else => book.install(1, day)
   }
 
-  tab.store(:unsent, "book", json.encode(book))
+  store_book(tab, book)
   expect verdicts(tab) == List.filled(1 + book.jobs[1].design.strings.size, Text("Passes"))
 }
 

@@ -1,6 +1,8 @@
 import random
 import test_tabs { BrowserTab, css, open_tab, role, wait }
-import ./steps { fill, open_with, sample_with_sold, wattle_swap }
+import ./steps {
+  add_face, measure_face, on_card, open_with, sample_with_sold, try_panel, wattle_swap,
+}
 
 with test_tabs
 
@@ -178,42 +180,22 @@ test "whatever has been chosen, the screen is as it was left after Back or a rel
   }
 }
 
-fn measure_face(tab: BrowserTab) {
-  fill(tab, "Along the gutter", "8.3")
-  fill(tab, "Up the slope", "3.7")
-  tab.click("Save")
-}
-
-fn add_face(tab: BrowserTab, facing: Str) {
-  tab.click("Add face")
-  tab.type("Name", "Back roof")
-  tab.type("Facing", facing)
-  measure_face(tab)
-}
-
 // Job 4's string of 14 fills its north face, and it has an empty face of the same size. Each has
 // room for 12 of the Jarrah 475.
 fn open_with_spare_face(facing: Str) -> BrowserTab {
   tab = open_tab("/jobs/4")
   tab.click("Edit North roof")
-  measure_face(tab)
-  add_face(tab, facing)
+  measure_face(tab, "8.3", "3.7")
+  add_face(tab, "Back roof", "8.3", "3.7", facing: facing)
   tab
 }
-
-fn try_swap(tab: BrowserTab, panel: Str, leeway: Int) {
-  tab.visit("/swap?leeway={leeway}")
-  tab.click(panel)
-}
-
-fn on_job_4(part: Str) -> Text { css(".outcome:has(a[href='/jobs/4']) {part}") }
 
 test "a job is unworkable if only its empty south face could keep its count" {
   set_time_limit(120s)
   tab = open_with_spare_face("South")
-  try_swap(tab, "Jarrah 475", each(0, 1))
+  try_panel(tab, "Jarrah 475", leeway: each(0, 1))
   expect piles(tab)[2].contains("Pat O'Brien")
-  expect tab.texts(on_job_4(".obstacle")) == [
+  expect on_card(tab, 4, ".obstacle") == [
     "No wiring of 14 panels fits this roof and inverter. The nearest has 12. A swap adds no panels to the south face (Back roof).",
   ]
 }
@@ -221,9 +203,9 @@ test "a job is unworkable if only its empty south face could keep its count" {
 test "with enough leeway it loses panels, and its south face stays empty" {
   set_time_limit(120s)
   tab = open_with_spare_face("South")
-  try_swap(tab, "Jarrah 475", 2)
+  try_panel(tab, "Jarrah 475", leeway: 2)
   expect piles(tab)[1].contains("Pat O'Brien")
-  expect tab.texts(on_job_4("dd"))
+  expect on_card(tab, 4, "dd")
     == ["14 (A) → 12 (A)", "none", "595.8 V → 550.8 V", "14 → 12", "6.16 kW → 5.70 kW"]
   tab.click("Swap job 4")
   tab.visit("/jobs/4")
@@ -233,28 +215,28 @@ test "with enough leeway it loses panels, and its south face stays empty" {
 test "a south-east face may keep or lose its panels, but gains none" {
   set_time_limit(120s)
   tab = open_tab("/jobs/4")
-  add_face(tab, "South-east")
+  add_face(tab, "Back roof", "8.3", "3.7", facing: "South-east")
   tab.click("Add string")
   for (label, panels) in [(1, 12), (2, 4)] {
     tab.type("Panels in string {label}", "{panels}")
     tab.press("enter")
   }
 
-  try_swap(tab, "Jarrah 475", 0)
+  try_panel(tab, "Jarrah 475", leeway: 0)
   expect piles(tab)[0].contains("Pat O'Brien")
-  expect tab.texts(on_job_4("dd"))[..2] == ["12 (A)", "4 (B)"]
-  try_swap(tab, "Wattle 435", 0)
+  expect on_card(tab, 4, "dd")[..2] == ["12 (A)", "4 (B)"]
+  try_panel(tab, "Wattle 435", leeway: 0)
   expect piles(tab)[1].contains("Pat O'Brien")
-  expect tab.texts(on_job_4("dd"))[..2] == ["12 (A) → 8 (A) + 8 (B)", "4 (B) → none"]
+  expect on_card(tab, 4, "dd")[..2] == ["12 (A) → 8 (A) + 8 (B)", "4 (B) → none"]
 }
 
 test "a west face may gain panels, at any leeway" {
   set_time_limit(120s)
   tab = open_with_spare_face("West")
   for leeway in 0..=5 {
-    try_swap(tab, "Jarrah 475", leeway)
+    try_panel(tab, "Jarrah 475", leeway: leeway)
     expect piles(tab)[1].contains("Pat O'Brien")
-    expect tab.texts(on_job_4("dd"))[..2] == ["14 (A) → 11 (A)", "none → 3 (B)"]
+    expect on_card(tab, 4, "dd")[..2] == ["14 (A) → 11 (A)", "none → 3 (B)"]
   }
 }
 
