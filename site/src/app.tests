@@ -25,7 +25,7 @@ test "every screen fits a phone" {
   }
 }
 
-test "and so it does when every name is a long code with no spaces" {
+test "every screen fits a phone when every name is a long code with no spaces" {
   set_time_limit(120s)
   var text = json.encode(sample_with_sold([3, 7]))
   for field in [`"name":"`, `"address":"`, `"email":"`, `"notes":"`] {

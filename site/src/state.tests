@@ -28,7 +28,7 @@ test "Undo and Redo don't erase an installation that this tab hasn't heard of" {
   expect tab.is_visible(css(".installed")) and tab.is_disabled("Undo") and tab.is_disabled("Redo")
 }
 
-test "nor does Undo go back past one, after a later change" {
+test "after a later change, Undo doesn't go back past another tab's installation" {
   tab = open_tab("/jobs/3")
   tab.click("Add a panel to string 1")
   theirs = install_unheard(tab, 4)

@@ -33,6 +33,10 @@ pub const inverter = Inverter {
 pub const kit = Kit { panel, inverter }
 pub const frosty = Conditions { coldest: -5, hottest: 75, max_volts: 1000, current_factor: 1.25 }
 
+pub fn kit_with_inputs(inputs: List<Input>, min_volts: Int = 100) -> Kit {
+  Kit { ..kit, inverter: Inverter { ..inverter, inputs, min_volts } }
+}
+
 // Builds a design whose faces are numbered from 1, and each hold one row of so many panels. A
 // string is written as (face, input, panels).
 pub fn design_of(rooms: [Int], strings: [(Int, Int, Int)]) -> Design {

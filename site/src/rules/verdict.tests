@@ -22,7 +22,7 @@ test "the leeway decides whether a job may lose a panel" {
   expect judge(design, high_volts, 1) == :restring(twenty)
 }
 
-test "or gain one" {
+test "the leeway decides whether a job may gain a panel" {
   design = design_of([9], [(1, 0, 4)])
   low_volts = kit_with(Panel { ..panel, vmp: 25 })
   expect judge(design, low_volts, 0) == :unworkable(:too_far(design_of([9], [(1, 0, 5)])))

@@ -63,7 +63,7 @@ test "the sample's own backup, with a job sold, restores" with test_tabs {
   expect_the_book_to_work(tab)
 }
 
-test "and so is one with another odd number, id or day" with test_tabs {
+test "a backup with an odd number, id or day is refused, or works" with test_tabs {
   set_time_limit(240s)
   (part, replacement) = each(
     (`"next_job":10`, `"next_job":9223372036854775806`),

@@ -27,7 +27,7 @@ test "Back asks before it drops a typed length" {
   expect tab.has_text(css("tr:has(a[href='/jobs/9'])"), "5.70 kW")
 }
 
-test "and so does a reload" {
+test "a reload asks before it drops a typed length" {
   tab = open_job_9_from_the_list()
   tab.type("Panels in string 1", "12")
   tab.reload()

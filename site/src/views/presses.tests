@@ -97,7 +97,7 @@ test "Add string, straight after a length is typed, saves that and adds a string
   expect lengths(tab, 3) == [9, 7, 1]
 }
 
-test "and another string's + saves it and adds a panel" {
+test "another string's +, straight after a length is typed, saves that and adds a panel" {
   tab = open_device(1280, 900, "/jobs/3")
   scroll_to(tab, "Add a panel to string 2", 800.0)
   tab.type("Panels in string 1", "12")
@@ -199,7 +199,7 @@ test "+ and − count from a length that's been typed, as far as its limits" {
   }
 }
 
-test "a tap that's refused, and brings in another tab's change, leaves + in its spot too" {
+test "a tap that's refused, and brings in another tab's change, leaves + in its spot" {
   tab = open_crowded_job(390, 844)
   scroll_to(tab, "Add a panel to string 2", 700.0)
   var theirs = saved_in(tab)

@@ -151,7 +151,7 @@ test "a backup with two panels of one name restores, and a job can be swapped to
   expect tab.texts(css(".kit dd"))[1] == volts
 }
 
-test "either of such a pair needs a new name before its form saves" {
+test "either of two panels with one name needs a new name before its form saves" {
   set_time_limit(120s)
   tab = restore_namesakes()
   tab.visit("/products")

@@ -63,7 +63,7 @@ test "a backup that's refused for another tab's change can be chosen again" {
   }
 }
 
-test "another kind of file changes nothing" {
+test "a file that isn't a backup changes nothing" {
   tab = open_tab("/settings")
   choose_backup(tab, each(`{}`, "hello").bytes)
   expect tab.has_text(css(".toast"), "Nothing has changed.") and tab.is_disabled("Undo")
@@ -103,7 +103,7 @@ test "a saved book that can't be read is reported, and can be rescued" {
   expect tab.downloads()[0].body == "damaged".bytes
 }
 
-test "it can still be rescued whatever has been saved in its place" {
+test "an unreadable book can be rescued, whatever has been saved in its place" {
   set_time_limit(240s)
   errand = errands.all[each(0..errands.all.size)]
   tab = open_tab(errand.address)

@@ -22,7 +22,7 @@ test "a length that makes no sense changes nothing" {
   expect tab.value("Panels in string 1") == "14" and tab.is_disabled("Undo")
 }
 
-test "and when its field is left, a message gives the range" {
+test "a length that makes no sense is put back, with a message that gives the range" {
   tab = open_tab("/jobs/4")
   tab.type("Panels in string 1", each("0", "150", "abc"))
   tab.press("tab")
@@ -84,7 +84,7 @@ fn verdicts(tab: BrowserTab) -> List<Text> {
   tab.texts(css(".totals > :first-child dd, .string .badge"))
 }
 
-test "nor is its job" {
+test "a job is unchecked while one of its lengths is being typed" {
   tab = open_tab("/jobs/4")
   tab.type("Panels in string 1", "15")
   expect verdicts(tab) == ["Unchecked", "Unchecked"]
@@ -150,7 +150,7 @@ test "the job's check is always the sum of its cards, whatever is typed, removed
   }
 }
 
-test "and so it is when another tab changes, removes or locks the string that's being typed" {
+test "a job is checked again when another tab changes, removes or locks the string being typed" {
   var book = book_with([design_of([90], [(1, 0, 13), (1, 1, 12)])])
   tab = open_with(book, "/jobs/1")
   tab.type("Panels in string 2", each("14", "ten"))

@@ -200,7 +200,7 @@ test "a job is unworkable if only its empty south face could keep its count" {
   ]
 }
 
-test "with enough leeway it loses panels, and its south face stays empty" {
+test "with enough leeway a job loses panels, and its south face stays empty" {
   set_time_limit(120s)
   tab = open_with_spare_face("South")
   try_panel(tab, "Jarrah 475", leeway: 2)
@@ -263,7 +263,7 @@ test "the replacements are listed best first, and the screen opens on the best" 
   expect chosen(tab) == "With the Mallee 455"
 }
 
-test "once the jobs are sold the order changes, and no leeway matters" {
+test "selling the jobs changes the replacements' order, and then no leeway matters" {
   set_time_limit(120s)
   tab = open_with(sample_with_sold([3, 4, 5, 6, 7, 8]), "/swap")
   expect chosen(tab) == "With the Mallee 455"
