@@ -11,6 +11,7 @@ import ./views/job_sheet
 import ./views/product_list
 import ./views/settings
 import ./views/swap_screen
+import ./views/unreadable_book { UnreadableWarning }
 
 // Only these save, so no screen can go around the claims in rules/step.stet.
 claim never uses Storage.set except [
@@ -50,14 +51,7 @@ pub view Layout(children: view()) {
       <UndoButtons/>
     </header>
     <main class="flow">
-      if state.is_unreadable {
-        <div class="alert danger row" role="alert">
-          "The book that's saved in this browser can't be read, so this is the sample."
-          <button class="link" on.click={state.download_unreadable()}>
-            "Download the unreadable book"
-          </button>
-        </div>
-      }
+      <UnreadableWarning/>
       if state.is_unsaved {
         <div class="alert danger row screen-only" role="alert">
           if state.is_overtaken {

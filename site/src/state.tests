@@ -7,6 +7,7 @@ import ./rules/job { ProductId }
 import ./rules/products { Hundredths, Panel }
 import ./views/errands { Errand }
 import ./views/steps { fill, open_with, saved_in, store_book }
+import ./sample
 
 with test_tabs
 

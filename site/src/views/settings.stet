@@ -12,6 +12,7 @@ import ../rules/electrics { Conditions }
 import ../sample
 import ../state
 import ./conditions_card { ConditionsCard }
+import ./unreadable_book { SetAside }
 
 view Settings() at "/settings" in Layout {
   <title>"Settings"</title>
@@ -60,20 +61,6 @@ fn download_backup() {
   }
 
   Files.download(File([json.encode(state.book)], name))
-}
-
-// Every screen offers an unreadable book until something is saved in its place, and then this does.
-view SetAside() {
-  var is_there = state.unreadable_book() is not none
-
-  if @is_there {
-    <div class="alert warning row">
-      "An earlier book couldn't be read, and has been set aside."
-      <button class="link" on.click={state.download_unreadable()}>
-        "Download the unreadable book"
-      </button>
-    </div>
-  }
 }
 
 view RestoreButton() {
