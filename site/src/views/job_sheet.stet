@@ -11,6 +11,7 @@ import ./job_header { JobHeader }
 import ./kit_card { KitCard }
 import ./roof_section { RoofSection }
 import ./steady { PressWatcher }
+import ./string_controls
 import ./strings_section { StringsSection }
 import ./working { Working }
 
@@ -24,18 +25,15 @@ view JobScreen(id: Int) at "/jobs/{id}" in Layout {
 }
 
 view JobSheet(number: JobNumber, job: Job, kit: Kit) {
-  // The labels of the strings whose fields don't hold their saved lengths. A string that's removed
-  // may leave its label here, so only those that the job still has count.
-  var unchecked = Set<Int>()
-  live is_unchecked = job.design.strings.any((label, _) => @unchecked.has(label))
+  live unchecked = string_controls.unchecked_strings()
 
   <PressWatcher/>
   <JobHeader number={number} job={job} kit={kit}/>
-  <Totals design={job.design} kit={kit} is_unchecked={@is_unchecked}/>
+  <Totals design={job.design} kit={kit} is_unchecked={not @unchecked.labels.is_empty()}/>
   <div class="job-columns">
     <div class="stack job-main">
       <RoofSection number={number} job={job} kit={kit}/>
-      <StringsSection number={number} job={job} kit={kit} unchecked={edit @unchecked}/>
+      <StringsSection number={number} job={job} kit={kit} unchecked={@unchecked}/>
     </div>
     <div class="stack job-side">
       <KitCard number={number} job={job} kit={kit}/>

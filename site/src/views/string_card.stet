@@ -5,13 +5,14 @@ import ../rules/electrics
 import ../rules/products { Kit }
 import ../wording
 
-// While another length is being typed, the saved one's verdict and figures are hidden.
+// An unchecked string's verdict and figures are hidden, since they aren't for the length in its
+// field.
 pub view StringCard(
   label: Int,
   string: PanelString,
   design: Design,
   kit: Kit,
-  is_typing: Bool,
+  is_unchecked: Bool,
   children: view(),
 ) {
   live faults = design.faults(kit, string)
@@ -22,13 +23,13 @@ pub view StringCard(
   <article
     class="card stack string"
     class.failing={not @faults.is_empty()}
-    class.unchecked={is_typing}
+    class.unchecked={is_unchecked}
     aria-label="String {label}"
   >
     <header class="row">
       <h3 class="wire-{label.floor_mod(6)}">"String {label}"</h3>
       children()
-      if is_typing {
+      if is_unchecked {
         <span class="badge end">"Unchecked"</span>
       } else if @faults.is_empty() {
         <span class="badge success end">"Passes"</span>

@@ -1,15 +1,15 @@
 // A job's strings, and the ways to add them.
 import icons { Icon }
-import ../rules/design { Design, Length, PanelString }
+import ../rules/design { Design, PanelString }
 import ../rules/job { Job, JobNumber }
 import ../rules/products { Kit }
 import ../state
 import ../wording
 import ./string_card { StringCard }
-import ./string_controls { StringControls }
+import ./string_controls { StringControls, unchecked_strings }
 import ./suggest_form { SuggestForm }
 
-pub view StringsSection(number: JobNumber, job: Job, kit: Kit, edit unchecked: Set<Int>) {
+pub view StringsSection(number: JobNumber, job: Job, kit: Kit, unchecked: unchecked_strings) {
   var is_suggesting = false
 
   <section class="stack">
@@ -38,7 +38,7 @@ pub view StringsSection(number: JobNumber, job: Job, kit: Kit, edit unchecked: S
         kit={kit}
         label={label}
         string={string}
-        unchecked={edit @unchecked}
+        unchecked={unchecked}
       />
     }
     if @is_suggesting {
@@ -61,45 +61,28 @@ view JobString(
   kit: Kit,
   label: Int,
   string: PanelString,
-  edit unchecked: Set<Int>,
+  unchecked: unchecked_strings,
 ) {
-  var typed: Length? = string.panels
-  live is_typing = @typed != string.panels and not job.is_installed()
-
-  task follow_saved_length {
-    restart on string.panels
-
-    @typed = string.panels
-  }
-
-  // The card and the job's String check both go by `unchecked`, so they can't disagree.
-  task mark_unchecked {
-    restart on @is_typing
-
-    if @is_typing { @unchecked.add(label) } else { @unchecked.swap_remove(label) }
-  }
-
   <StringCard
     label={label}
     string={string}
     design={job.design}
     kit={kit}
-    is_typing={@unchecked.has(label)}
+    is_unchecked={unchecked.labels.has(label)}
   >
     <span class="wiring" class.print-only={not job.is_installed()}>
       {wording.describe_string(job.design, string)}
     </span>
+    <StringControls
+      label={label}
+      string={string}
+      design={job.design}
+      kit={kit}
+      is_locked={job.is_installed()}
+      unchecked={unchecked}
+      on.change={replace_string(number, label, value)}
+    />
     if not job.is_installed() {
-      <div class="row screen-only string-controls">
-        <StringControls
-          label={label}
-          string={string}
-          design={job.design}
-          kit={kit}
-          typed={edit @typed}
-          on.change={replace_string(number, label, value)}
-        />
-      </div>
       <button
         class="icon ghost screen-only"
         aria-label="Remove string {label}"

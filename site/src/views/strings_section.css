@@ -1,3 +1,0 @@
-@media (max-width: 40rem) {
-  .string-controls { order: 1; width: 100% }
-}
