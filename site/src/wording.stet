@@ -1,4 +1,5 @@
 // How figures and findings are put into words.
+import ./rules/array_size
 import ./rules/design { Design, FaceId, Fault, PanelString, max_length }
 import ./rules/electrics { ExactAmps, ExactVolts, Tenths }
 import ./rules/products { Hundredths, Kit }
@@ -8,7 +9,7 @@ import ./rules/verdict { Obstacle }
 pub fn kilowatts(watts: Int) -> Hundredths { Hundredths.units((watts + 5) / 10) }
 
 pub fn array_kilowatts(design: Design, kit: Kit) -> Hundredths {
-  kilowatts(design.panel_count() * kit.panel.watts)
+  kilowatts(array_size.of(design, kit))
 }
 
 pub fn describe_sale(sale: Sale) -> Text {
@@ -18,7 +19,7 @@ pub fn describe_sale(sale: Sale) -> Text {
 }
 
 pub fn compare_with_sale(design: Design, kit: Kit, sale: Sale) -> Text {
-  excess = design.panel_count() * kit.panel.watts - sale.watts()
+  excess = array_size.of(design, kit) - sale.watts()
   if excess == 0 { return "The array is the size that was sold." }
 
   gap = kilowatts(excess.abs())
@@ -139,7 +140,7 @@ pub fn explain_obstacle(obstacle: Obstacle, design: Design, kit: Kit) -> Text {
       size = array_kilowatts(nearest, kit)
       "No wiring within {margin}% of the sold size fits this roof and inverter, whose array may be up to {ceiling} W. The nearest is {size} kW."
     }
-    :over_ceiling(fewest, ceiling) => "The smallest wiring that passes has {panels(fewest)}, or {fewest * kit.panel.watts} W, but the array on the {kit.inverter.name} may only be up to {ceiling} W."
+    :over_ceiling(fewest, ceiling) => "The smallest wiring that passes has {panels(fewest)}, or {array_size.of_panels(fewest, kit)} W, but the array on the {kit.inverter.name} may only be up to {ceiling} W."
   }
 }
 
@@ -159,7 +160,7 @@ pub fn explain_unworkable(obstacle: Obstacle, design: Design, kit: Kit) -> Text 
 
 // Says why a sold job can't be swapped to its nearest, and how it could get that size.
 pub fn explain_sold_nearest(nearest: Design, kit: Kit, sale: Sale) -> Text {
-  way = if sale.is_near(nearest.panel_count() * kit.panel.watts, max_margin) {
+  way = if sale.is_near(array_size.of(nearest, kit), max_margin) {
     "widen the margin"
   } else {
     "change the job on its sheet and mark it as sold again"
@@ -172,22 +173,15 @@ pub fn explain_sold_nearest(nearest: Design, kit: Kit, sale: Sale) -> Text {
 pub fn explain_breaches(design: Design, kit: Kit, sale: Sale, margin: Margin) -> List<Text> {
   if not design.all_pass(kit) { return [] }
 
-  var breaches = List<Text>()
-  (watts, ceiling) = (design.panel_count() * kit.panel.watts, sale.ceiling(kit.inverter))
-  if not sale.is_near(watts, margin) {
-    breaches.push(
-      "Its present strings would give {kilowatts(watts)} kW, which is outside the {margin}% margin."
-    )
-  }
+  sale.breaches(design, kit, margin).map(breach => match breach {
+    :outside_margin => "Its present strings would give {array_kilowatts(design, kit)} kW, which is outside the {margin}% margin."
+    :over_four_thirds => explain_excess(design, kit, "four thirds")
+    :over_sold_ratio => explain_excess(design, kit, "the ratio that it was sold at")
+  })
+}
 
-  if watts > ceiling {
-    limit = if sale.is_oversize() { "the ratio that it was sold at" } else { "four thirds" }
-    breaches.push(
-      "Its present strings would be {array_percent(design, kit)}% of the inverter's rating, which is over {limit}."
-    )
-  }
-
-  breaches
+fn explain_excess(design: Design, kit: Kit, limit: Str) -> Text {
+  "Its present strings would be {array_percent(design, kit)}% of the inverter's rating, which is over {limit}."
 }
 
 // The lengths and inputs of one face's strings, as in "7 (A) + 6 (B)".
@@ -203,17 +197,12 @@ pub fn array_percent(design: Design, kit: Kit) -> Int {
   claim (result - 1) * kit.inverter.watts < watts * 100 < (result + 1) * kit.inverter.watts
   claim (result > 133) == (watts * 3 > kit.inverter.watts * 4)
 
-  percent = (design.panel_count() * kit.panel.watts * 100).ceil_div(kit.inverter.watts)
-  if is_oversize(design, kit) { percent } else { min(percent, 133) }
-}
-
-// Australian practice keeps an inverter at three quarters of its array or more. That isn't about
-// strings and has exceptions, so it's only pointed out.
-fn is_oversize(design: Design, kit: Kit) -> Bool {
-  design.panel_count() * kit.panel.watts * 3 > kit.inverter.watts * 4
+  size = array_size.of(design, kit)
+  percent = (size * 100).ceil_div(kit.inverter.watts)
+  if array_size.is_oversize(size, kit.inverter.watts) { percent } else { min(percent, 133) }
 }
 
 pub fn oversize_note(design: Design, kit: Kit) -> Text? {
-  if not is_oversize(design, kit) { return none }
+  if not array_size.is_oversize(array_size.of(design, kit), kit.inverter.watts) { return none }
   "The array is {array_percent(design, kit)}% of the inverter's rating, over the usual 133%."
 }

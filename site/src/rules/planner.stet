@@ -1,5 +1,6 @@
 // Suggests strings for a job. A search proposes them, and the check in design.stet has the last
 // word, so the search itself needs no proof.
+import ./array_size
 import ./design { Design, FaceId, PanelString }
 import ./electrics
 import ./feeds { Feed }
@@ -62,7 +63,7 @@ pub fn suggest(design: Design, kit: Kit, aim: Aim, purpose: Purpose) -> Design? 
     panic("the search proposed more panels than a face may have")
   }
 
-  if aim is :watts(_, ceiling) and suggested.panel_count() * kit.panel.watts > ceiling {
+  if aim is :watts(_, ceiling) and array_size.of(suggested, kit) > ceiling {
     panic("the search proposed an array that's over its ceiling")
   }
 
@@ -83,7 +84,7 @@ fn allowance(design: Design, kit: Kit, id: FaceId, purpose: Purpose) -> Int {
 fn best_plan(design: Design, kit: Kit, aim: Aim, purpose: Purpose) -> Plan? {
   panel_watts = kit.panel.watts
   wanted_watts = match aim {
-    :panels(count) => count * panel_watts
+    :panels(count) => array_size.of_panels(count, kit)
     :watts(wanted, _) => wanted
   }
 
@@ -101,10 +102,10 @@ fn best_plan(design: Design, kit: Kit, aim: Aim, purpose: Purpose) -> Plan? {
     by_inputs = combine(by_inputs, next_face, most)
   }
 
-  by_inputs
-    .flat_map(plans => plans.values())
-    .filter(plan => plan.panels > 0)
-    .min_by(plan => ((plan.panels * panel_watts - wanted_watts).abs(), plan.panels, plan.cost))
+  by_inputs.flat_map(plans => plans.values()).filter(plan => plan.panels > 0).min_by(plan => {
+    miss = (array_size.of_panels(plan.panels, kit) - wanted_watts).abs()
+    (miss, plan.panels, plan.cost)
+  })
 }
 
 // Prices each of the ways to put up to `allowed` panels on one face.

@@ -1,5 +1,6 @@
 // What a customer agreed to buy, and the limits that this puts on a swap.
 import json { Json }
+import ./array_size
 import ./design { Design }
 import ./products { Inverter, Kit, Name, Watts }
 
@@ -58,14 +59,34 @@ pub fn Sale.is_near(self, watts: Int, margin: Margin) -> Bool {
   (watts - @watts()).abs() * 100 <= @watts() * margin
 }
 
-pub fn Sale.is_oversize(self) -> Bool { @watts() * 3 > @inverter.watts * 4 }
+fn Sale.was_sold_oversize(self) -> Bool { array_size.is_oversize(@watts(), @inverter.watts) }
 
 // The most watts that a swap may put on this inverter.
 pub fn Sale.ceiling(self, inverter: Inverter) -> Int {
   claim every watts: Int { (watts <= result) == @ratio_allows(watts, inverter) }
   claim never panics
 
-  if @is_oversize() { inverter.watts * @watts() / @inverter.watts } else { inverter.watts * 4 / 3 }
+  if @was_sold_oversize() {
+    inverter.watts * @watts() / @inverter.watts
+  } else {
+    array_size.usual_limit(inverter.watts)
+  }
+}
+
+pub type Breach = outside_margin | over_four_thirds | over_sold_ratio
+
+// The limits of this sale that a design's size would break.
+pub fn Sale.breaches(self, design: Design, kit: Kit, margin: Margin) -> List<Breach> {
+  claim result.is_empty() == @allows(design, kit, margin)
+
+  var breaches = List<Breach>()
+  size = array_size.of(design, kit)
+  if not @is_near(size, margin) { breaches.push(:outside_margin) }
+  if size > @ceiling(kit.inverter) {
+    breaches.push(if @was_sold_oversize() { :over_sold_ratio } else { :over_four_thirds })
+  }
+
+  breaches
 }
 
 // The claims use these in place of the code above, so that a slip in that can't make them true.

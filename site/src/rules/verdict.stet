@@ -1,4 +1,5 @@
 // Decides whether a job's design survives a change of product.
+import ./array_size
 import ./design { Design, max_length }
 import ./electrics
 import ./planner
@@ -89,12 +90,11 @@ pub fn judge_sold(design: Design, kit: Kit, sale: Sale, margin: Margin) -> Verdi
     result is not :unworkable(_)
   }
 
-  (present, ceiling) = (design.panel_count() * kit.panel.watts, sale.ceiling(kit.inverter))
-  if design.all_pass(kit) and sale.is_near(present, margin) and present <= ceiling { return :fine }
+  if design.all_pass(kit) and sale.breaches(design, kit, margin).is_empty() { return :fine }
 
+  ceiling = sale.ceiling(kit.inverter)
   if planner.suggest(design, kit, :watts(sale.watts(), ceiling), :swap) is some(suggested) {
-    watts = suggested.panel_count() * kit.panel.watts
-    if sale.is_near(watts, margin) { return :restring(suggested) }
+    if sale.is_near(array_size.of(suggested, kit), margin) { return :restring(suggested) }
     return :unworkable(:outside_margin(suggested, margin, ceiling))
   }
 

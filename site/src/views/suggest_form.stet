@@ -1,4 +1,5 @@
 // Asks how many panels are wanted, and shows the suggested strings before they're used.
+import ../rules/array_size
 import ../rules/design { Design }
 import ../rules/planner
 import ../rules/products { Kit }
@@ -8,10 +9,10 @@ import ./forms { FormDialog }
 
 type Wanted = Int where 1 <= it <= 999, "Enter from 1 to 999 panels."
 
-// A job with no strings starts from the usual array, which is a third larger than its inverter.
+// A job with no strings starts from the largest array that's usual for its inverter.
 fn first_guess(design: Design, kit: Kit) -> Wanted? {
   if not design.strings.is_empty() { return Wanted.of(design.panel_count()) }
-  Wanted.of(kit.inverter.watts * 4 / 3 / kit.panel.watts)
+  Wanted.of(array_size.usual_limit(kit.inverter.watts) / kit.panel.watts)
 }
 
 pub view SuggestForm(design: Design, kit: Kit, on.accept: Design, on.close) {
