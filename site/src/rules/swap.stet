@@ -12,6 +12,15 @@ pub data Swap { from: ProductId, to: ProductId, leeway: Leeway, margin: Margin }
 // What a swap would do to one job.
 pub data Outcome { key number: JobNumber, job: Job, before: Kit, after: Kit, verdict: Verdict }
 
+// The design that the swap would give the job. An unworkable job has none, even with a nearest.
+pub fn Outcome.offered(self) -> read Design? {
+  match @verdict {
+    :fine => @job.design
+    :restring(suggested) => suggested
+    :unworkable(_) => none
+  }
+}
+
 fn Swap.made_in(self, job: Job) -> Job {
   if job.panel == @from { Job { ..job, panel: @to } } else { Job { ..job, inverter: @to } }
 }
@@ -70,12 +79,8 @@ pub fn Swap.outcomes(self, book: Book, numbers: [JobNumber]) -> List<Outcome> {
 // How many of the new product the workable jobs would take.
 pub fn Swap.quantity_for(self, outcomes: [Outcome]) -> Int {
   outcomes.sum(outcome => {
-    swapped = @made_in(outcome.job)
-    match outcome.verdict {
-      :fine => swapped.quantity_of(@to)
-      :restring(design) => Job { ..swapped, design }.quantity_of(@to)
-      :unworkable(_) => 0
-    }
+    design = outcome.offered() else return 0
+    Job { ..@made_in(outcome.job), design }.quantity_of(@to)
   })
 }
 
@@ -137,12 +142,7 @@ pub fn Swap.apply(self, edit book: Book, number: JobNumber) -> Bool {
   claim keeps_sales(old book, book)
 
   outcome = @outcome(book, number) else return false
-  design = match outcome.verdict {
-    :fine => outcome.job.design
-    :restring(suggested) => suggested
-    :unworkable(_) => return false
-  }
-
+  design = outcome.offered() else return false
   swapped = @made_in(outcome.job)
   book.requote(number, swapped.panel, swapped.inverter, design)
   true

@@ -45,7 +45,7 @@ pub view Tally(candidate: Candidate) {
 pub view SwapResults(swap: Swap, numbers: [JobNumber]) {
   live outcomes = swap.outcomes(state.book, numbers)
   live workable = @outcomes
-    .filter(outcome => outcome.verdict is not :unworkable(_))
+    .filter(outcome => outcome.offered() is not none)
     .map(outcome => outcome.number)
   live quantity = swap.quantity_for(@outcomes)
   live total = if state.book.panels.has(swap.to) {

@@ -19,6 +19,16 @@ fn likeliest_to_swap(book: Book) -> ProductId? {
     .min_by(product => (book.quotes_for(product.id).is_empty(), product.is_in_stock))?.id
 }
 
+// The first of `wanted` that's among the choices, or else the first choice. An old link may name a
+// product that has gone.
+fn wanted_or_first(wanted: [ProductId?], choices: [ProductId]) -> ProductId? {
+  for product in wanted {
+    if product is some(id) and choices.has(id) { return id }
+  }
+
+  choices.first()
+}
+
 view SwapScreen(
   edit from: ProductId? = none,
   edit to: ProductId? = none,
@@ -29,13 +39,10 @@ view SwapScreen(
 ) at "/swap" in Layout {
   // This is chosen once, so that swapping the last job doesn't jump to another product.
   var at_first = likeliest_to_swap(state.book)
-
-  // An old link may name a product that has gone.
-  live replaced =
-    state.book.listings().min_by(product => (@from != product.id, @at_first != product.id))?.id
+  live replaced = wanted_or_first([@from, @at_first], state.book.listings().map(it => it.id))
 
   // The address comes to name a replacement, so it has to say what that replaces.
-  task keep_product {
+  task pin_product {
     restart on @from, @replaced
 
     @from = @replaced
@@ -111,7 +118,7 @@ view Trial(from: ProductId, edit to: ProductId?, edit skip: Text, leeway: Leeway
     @strung.filter(row => @table.selected.has("{row.number}")).map(row => JobNumber(row.number))
 
   live candidates = ranking.best_first(state.book, from, leeway, margin, @selected)
-  live chosen = @candidates.min_by(other => @to != other.product.id)?.product.id
+  live chosen = wanted_or_first([@to], @candidates.map(it => it.product.id))
 
   live row_ids = @strung.map(row => "{row.number}")
   var seen = List<Text>()
@@ -119,7 +126,7 @@ view Trial(from: ProductId, edit to: ProductId?, edit skip: Text, leeway: Leeway
   // A job is selected when it joins the list, at the start or after an Undo, unless the address
   // skips it. From then on the address follows the table, so that Back and a reload can restore it.
   task keep_selection {
-    restart on @row_ids, @selected, @skip, @to, @chosen
+    restart on @row_ids, @selected, @skip
 
     skipped = @skip.split(',').list().map(id => Text(id))
     for id in @row_ids.filter(id => not @seen.has(id)) {
@@ -129,9 +136,14 @@ view Trial(from: ProductId, edit to: ProductId?, edit skip: Text, leeway: Leeway
 
     @seen = @row_ids
     @skip = @row_ids.filter(id => not @table.selected.has(id)).join(",")
+  }
 
-    // The best replacement is known only now that the jobs are selected. Naming it in the address
-    // keeps the screen on it when the order changes.
+  // Naming the replacement in the address keeps the screen on it when the order changes. The best
+  // depends on the selection, so this waits until `keep_selection` has seen every job.
+  task pin_replacement {
+    run while @seen == @row_ids
+    restart on @to, @chosen
+
     @to = @chosen
   }
 
