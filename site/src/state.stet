@@ -28,6 +28,7 @@ fn save(make_step: pure fn(edit Book) -> Step) {
 }
 
 // For any change that leaves sales and installed jobs alone. No other will pass `stet prove`.
+// `make_change` can't read a view's parameters, so views mostly call this from a plain function.
 pub fn change<R: Owned, E>(make_change: pure fn(edit Book) -> R fails E) -> ignorable R {
   (made, answer) = @stored.change_as_shown((edit saved) => step.amend(edit saved, make_change))
   @history.record(made)

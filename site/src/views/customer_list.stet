@@ -8,15 +8,14 @@ import extra/data_table { column }
 import ../app { Layout }
 import ../rules/job { Customer, CustomerId }
 import ../state
-import ./forms { Field, FormButtons, FormDialog }
+import ./forms { Field, FormButtons, FormDialog, OpenForm }
 
 data CustomerRow { id: CustomerId, customer: Customer }
 
 pub CustomerRow is fields.Fields
 
 view CustomerList() at "/customers" in Layout {
-  var is_adding = false
-  var editing: CustomerId? = none
+  var open_form: OpenForm<CustomerId>? = none
   live rows = state.book.customers.map((id, customer) => CustomerRow { id, customer })
   live columns = [
     column("customer.name", "Name"),
@@ -29,14 +28,14 @@ view CustomerList() at "/customers" in Layout {
   <title>"Customers"</title>
   <header>
     <h1>"Customers"</h1>
-    <button class="primary" on.click={@is_adding = true}>
+    <button class="primary" on.click={@open_form = :adding}>
       <Icon name={icons.plus}/>"New customer"
     </button>
   </header>
   <data_table.DataTable table={@table} label="Customers" empty="There are no customers yet.">
     view cell(row, field) {
       match field {
-        "customer.name" => <button class="link" on.click={@editing = row.id}>
+        "customer.name" => <button class="link" on.click={@open_form = :editing(row.id)}>
           {row.customer.name}
         </button>
         "jobs" => <JobLinks customer={row.id}/>
@@ -44,8 +43,8 @@ view CustomerList() at "/customers" in Layout {
       }
     }
   </data_table.DataTable>
-  if @is_adding or @editing is not none {
-    <CustomerForm id={@editing} on.close={(@is_adding, @editing) = (false, none)}/>
+  if @open_form is some(open) {
+    <CustomerForm id={open.id()} on.close={@open_form = none}/>
   }
 }
 
@@ -59,15 +58,12 @@ view JobLinks(customer: CustomerId) {
 
 view CustomerForm(id: CustomerId?, on.close) {
   live saved = if id is some(known) { state.book.customers.get(known) } else { none }
+
+  // Switching it on makes a blank form an error, where it would otherwise be none.
   var draft = Draft.of(@saved).preset((edit new) => new.switch(true))
 
   fn save(change: Edit<Customer?>) {
-    (place, customer) = (id, form_state.typed(change) else return)
-    if state.book.customer_named(customer.name) is some(other) and id != other {
-      fail calls.invalid("Another customer has this name. Add their suburb.", field: "name")
-    }
-
-    state.change((edit book) => book.save_customer(place, customer))
+    save_customer(id, form_state.typed(change) else return)
     on.close()
   }
 
@@ -94,4 +90,12 @@ view CustomerForm(id: CustomerId?, on.close) {
       </FormButtons>
     </form>
   </FormDialog>
+}
+
+fn save_customer(id: CustomerId?, customer: Customer) {
+  if state.book.customer_named(customer.name) is some(other) and id != other {
+    fail calls.invalid("Another customer has this name. Add their suburb.", field: "name")
+  }
+
+  state.change((edit book) => book.save_customer(id, customer))
 }

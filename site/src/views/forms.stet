@@ -6,6 +6,16 @@ import ../rules/products { Name }
 
 const discard_question = "Discard what you've typed?"
 
+// What a list's open form is for. A list keeps an optional one, which is none while it's closed.
+pub type OpenForm<Id> = adding | editing(Id)
+
+pub fn OpenForm.id<Id: Copy>(self) -> Id? {
+  match self {
+    :adding => none
+    :editing(id) => id
+  }
+}
+
 // A slip of the hand can't lose a half-copied datasheet: a click outside does nothing, and Escape,
 // Back and a reload all ask first. `record` is the name of what's being edited, while that's there.
 pub view FormDialog(title: Str, record: Name? = none, on.close, children: view()) {

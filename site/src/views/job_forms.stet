@@ -14,8 +14,7 @@ pub view DetailsForm(number: JobNumber, saved: Details, on.close) {
   live customers = state.book.customers.map((id, customer) => (Text(customer.name), id)).sorted()
 
   fn save(change: Edit<Details>) {
-    (place, details) = (number, form_state.typed(change))
-    state.change((edit book) => book.set_details(place, details))
+    set_details(number, form_state.typed(change))
     on.close()
   }
 
@@ -31,6 +30,10 @@ pub view DetailsForm(number: JobNumber, saved: Details, on.close) {
       <FormButtons on.cancel={on.close()}/>
     </form>
   </FormDialog>
+}
+
+fn set_details(number: JobNumber, details: Details) {
+  state.change((edit book) => book.set_details(number, details))
 }
 
 pub view InstallForm(number: JobNumber, kit: Kit, passes: Bool, on.close) {

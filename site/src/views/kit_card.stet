@@ -3,6 +3,7 @@ import ../rules/job { Job, JobNumber, ProductId }
 import ../rules/products { Kit }
 import ../state
 import ../wording
+import ./product_options { InverterOptions, PanelOptions }
 
 pub view KitCard(number: JobNumber, job: Job, kit: Kit) {
   (panel, inverter) = (kit.panel, kit.inverter)
@@ -53,20 +54,4 @@ fn choose(number: JobNumber, panel: ProductId, inverter: ProductId) {
   state.change((edit book) => {
     if book.jobs.get(number) is some(job) { book.requote(number, panel, inverter, copy job.design) }
   })
-}
-
-pub view PanelOptions() {
-  for id, panel in state.book.panels key id {
-    <option value="{id}">{with_stock(panel.name, panel.is_in_stock)}</option>
-  }
-}
-
-pub view InverterOptions() {
-  for id, inverter in state.book.inverters key id {
-    <option value="{id}">{with_stock(inverter.name, inverter.is_in_stock)}</option>
-  }
-}
-
-fn with_stock(name: Str, is_in_stock: Bool) -> Text {
-  if is_in_stock { name } else { "{name} (out of stock)" }
 }

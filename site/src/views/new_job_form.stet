@@ -8,7 +8,7 @@ import ../rules/job { Customer, Details, Job, ProductId }
 import ../rules/products { Name, Volts }
 import ../state
 import ./forms { Field, FormButtons, FormDialog, Measure }
-import ./kit_card { InverterOptions, PanelOptions }
+import ./product_options { InverterOptions, PanelOptions }
 
 pub view NewJobForm(on.close) {
   var typed = ""

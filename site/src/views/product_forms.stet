@@ -10,20 +10,25 @@ import ../state
 import ../wording
 import ./forms { Field, FormButtons, FormDialog, Measure }
 
-fn name_taken() -> calls.CallError {
-  calls.invalid("Another panel or inverter has this name.", field: "name")
+type Product = panel(Panel) | inverter(Inverter)
+
+fn save_product(id: ProductId?, product: Product) {
+  _ = state.change((edit book) => match product {
+    :panel(panel) => book.save_panel(id, panel)
+    :inverter(inverter) => book.save_inverter(id, inverter)
+  }) catch NameTaken { .. } {
+    fail calls.invalid("Another panel or inverter has this name.", field: "name")
+  }
 }
 
 pub view PanelForm(id: ProductId?, on.close) {
   live saved = if id is some(known) { state.book.panels.get(known) } else { none }
+
+  // Switching it on makes a blank form an error, where it would otherwise be none.
   var draft = Draft.of(@saved).preset((edit new) => new.switch(true))
 
   fn save(change: Edit<Panel?>) {
-    (place, panel) = (id, form_state.typed(change) else return)
-    _ = state.change((edit book) => book.save_panel(place, panel)) catch NameTaken { .. } {
-      fail name_taken()
-    }
-
+    save_product(id, :panel(form_state.typed(change) else return))
     on.close()
   }
 
@@ -76,11 +81,7 @@ pub view InverterForm(id: ProductId?, on.close) {
   var draft = Draft.of(@saved).preset((edit new) => if id is none { _ = new.inputs.add() })
 
   fn save(change: Edit<Inverter?>) {
-    (place, inverter) = (id, form_state.typed(change) else return)
-    _ = state.change((edit book) => book.save_inverter(place, inverter)) catch NameTaken { .. } {
-      fail name_taken()
-    }
-
+    save_product(id, :inverter(form_state.typed(change) else return))
     on.close()
   }
 

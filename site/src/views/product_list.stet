@@ -1,18 +1,24 @@
 // The lists of panels and inverters.
 import fields
 import icons { Icon }
-import extra/data_table { column }
+import extra/data_table { Column, column }
 import ../app { Layout }
 import ../rules/job { ProductId }
-import ../rules/products { Inverter, Panel }
 import ../state
+import ./forms { OpenForm }
 import ./product_forms { InverterForm, PanelForm }
 
-data PanelRow { id: ProductId, panel: Panel, needed: Int }
-data InverterRow { id: ProductId, inverter: Inverter, needed: Int }
+// `product` is a Panel or an Inverter. Only an inverter has `inputs`, which lists their ratings.
+data ProductRow<T> {
+  id: ProductId,
+  name: Text,
+  product: T,
+  inputs: Text = "",
+  needed: Int,
+  is_in_stock: Bool,
+}
 
-pub PanelRow is fields.Fields
-pub InverterRow is fields.Fields
+pub ProductRow<T: fields.Fields> is fields.Fields
 
 view ProductList() at "/products" in Layout {
   <title>"Products"</title>
@@ -29,95 +35,82 @@ view ProductList() at "/products" in Layout {
 }
 
 view Panels() {
-  var is_adding = false
-  var editing: ProductId? = none
-  live rows =
-    state.book.panels.map((id, panel) => PanelRow { id, panel, needed: state.book.needed(id) })
-  live columns = [
-    column("panel.name", "Panel"),
-    column("panel.watts", "Power, W"),
-    column("panel.voc", "Voc, V"),
-    column("panel.vmp", "Vmp, V"),
-    column("panel.isc", "Isc, A"),
-    column("panel.voc_coefficient", "Voc, %/°C"),
-    column("needed", "Needed"),
-    column("panel.is_in_stock", "In stock"),
+  var open_form: OpenForm<ProductId>? = none
+  live rows = state.book.panels.map((id, panel) => ProductRow {
+    id,
+    name: panel.name,
+    product: panel,
+    needed: state.book.needed(id),
+    is_in_stock: panel.is_in_stock,
+  })
+
+  live figures = [
+    column("product.watts", "Power, W"),
+    column("product.voc", "Voc, V"),
+    column("product.vmp", "Vmp, V"),
+    column("product.isc", "Isc, A"),
+    column("product.voc_coefficient", "Voc, %/°C"),
   ]
-  live table = data_table.table(@rows, row => "{row.id}", @columns, default_sort: "panel.name")
 
   <section class="stack panels">
-    <header>
-      <h2>"Panels"</h2>
-      <button on.click={@is_adding = true}><Icon name={icons.plus}/>"New panel"</button>
-    </header>
-    <data_table.Table table={@table} label="Panels" empty="There are no panels yet.">
-      view cell(row, field) {
-        match field {
-          "panel.name" => <button class="link" on.click={@editing = row.id}>
-            {row.panel.name}
-          </button>
-          "panel.is_in_stock" => <Stock
-            id={row.id}
-            name={row.panel.name}
-            is_in_stock={row.panel.is_in_stock}
-          />
-          else => "{@table.cell_text(row, field)}"
-        }
-      }
-    </data_table.Table>
-    if @table.page_count > 1 { <data_table.Footer table={@table}/> }
-    if @is_adding or @editing is not none {
-      <PanelForm id={@editing} on.close={(@is_adding, @editing) = (false, none)}/>
-    }
+    <ProductTable kind="Panel" rows={@rows} figures={@figures} on.open={@open_form = value}/>
+    if @open_form is some(open) { <PanelForm id={open.id()} on.close={@open_form = none}/> }
   </section>
 }
 
 view Inverters() {
-  var is_adding = false
-  var editing: ProductId? = none
-  live rows = state.book.inverters.map((id, inverter) => InverterRow {
+  var open_form: OpenForm<ProductId>? = none
+  live rows = state.book.inverters.map((id, inverter) => ProductRow {
     id,
-    inverter,
+    name: inverter.name,
+    product: inverter,
+    inputs: inverter.inputs.map(input => "{input.max_amps}").join(" / "),
     needed: state.book.needed(id),
+    is_in_stock: inverter.is_in_stock,
   })
 
-  live columns = [
-    column("inverter.name", "Inverter"),
-    column("inverter.watts", "Power, W"),
-    column("inverter.min_volts", "Lowest, V"),
-    column("inverter.max_volts", "Highest, V"),
-    column("inputs", "Inputs, A", has_data: false),
-    column("needed", "Needed"),
-    column("inverter.is_in_stock", "In stock"),
+  live figures = [
+    column("product.watts", "Power, W"),
+    column("product.min_volts", "Lowest, V"),
+    column("product.max_volts", "Highest, V"),
+    column("inputs", "Inputs, A", sortable: false),
   ]
-  live table = data_table.table(@rows, row => "{row.id}", @columns, default_sort: "inverter.name")
 
   <section class="stack inverters">
-    <header>
-      <h2>"Inverters"</h2>
-      <button on.click={@is_adding = true}><Icon name={icons.plus}/>"New inverter"</button>
-    </header>
-    <data_table.Table table={@table} label="Inverters" empty="There are no inverters yet.">
-      view cell(row, field) {
-        match field {
-          "inverter.name" => <button class="link" on.click={@editing = row.id}>
-            {row.inverter.name}
-          </button>
-          "inputs" => "{row.inverter.inputs.map(input => "{input.max_amps}").join(" / ")}"
-          "inverter.is_in_stock" => <Stock
-            id={row.id}
-            name={row.inverter.name}
-            is_in_stock={row.inverter.is_in_stock}
-          />
-          else => "{@table.cell_text(row, field)}"
-        }
-      }
-    </data_table.Table>
-    if @table.page_count > 1 { <data_table.Footer table={@table}/> }
-    if @is_adding or @editing is not none {
-      <InverterForm id={@editing} on.close={(@is_adding, @editing) = (false, none)}/>
+    <ProductTable kind="Inverter" rows={@rows} figures={@figures} on.open={@open_form = value}/>
+    if @open_form is some(open) {
+      <InverterForm id={open.id()} on.close={@open_form = none}/>
     }
   </section>
+}
+
+// `figures` are the columns between a product's name and how many are needed.
+view ProductTable<T: fields.Fields + Owned + Copy>(
+  kind: Str,
+  rows: List<ProductRow<T>>,
+  figures: [Column],
+  on.open: OpenForm<ProductId>,
+) {
+  live columns = [column("name", kind)]
+    + figures
+    + [column("needed", "Needed"), column("is_in_stock", "In stock")]
+  live table = data_table.table(rows, row => "{row.id}", @columns, default_sort: "name")
+  noun = kind.lower_ascii()
+
+  <header>
+    <h2>"{kind}s"</h2>
+    <button on.click={on.open(:adding)}><Icon name={icons.plus}/>"New {noun}"</button>
+  </header>
+  <data_table.Table table={@table} label="{kind}s" empty="There are no {noun}s yet.">
+    view cell(row, field) {
+      match field {
+        "name" => <button class="link" on.click={on.open(:editing(row.id))}>{row.name}</button>
+        "is_in_stock" => <Stock id={row.id} name={row.name} is_in_stock={row.is_in_stock}/>
+        else => "{@table.cell_text(row, field)}"
+      }
+    }
+  </data_table.Table>
+  if @table.page_count > 1 { <data_table.Footer table={@table}/> }
 }
 
 view Stock(id: ProductId, name: Str, is_in_stock: Bool) {

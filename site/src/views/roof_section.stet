@@ -5,6 +5,7 @@ import ../rules/job { Job, JobNumber }
 import ../rules/products { Kit }
 import ../rules/roof { Face }
 import ./face_form { FaceForm }
+import ./forms { OpenForm }
 import ./roof_drawing { FaceDrawing }
 
 // How many metres the section's width stands for. Faces that need more than that wrap.
@@ -16,14 +17,13 @@ fn span(design: Design) -> F64 {
 }
 
 pub view RoofSection(number: JobNumber, job: Job, kit: Kit) {
-  var is_adding = false
-  var editing: FaceId? = none
+  var open_form: OpenForm<FaceId>? = none
 
   <section class="stack">
     <header class="row">
       <h2>"Roof"</h2>
       if not job.is_installed() {
-        <button class="end screen-only" on.click={@is_adding = true}>
+        <button class="end screen-only" on.click={@open_form = :adding}>
           <Icon name={icons.plus}/>"Add face"
         </button>
       }
@@ -41,7 +41,7 @@ pub view RoofSection(number: JobNumber, job: Job, kit: Kit) {
                 class="icon ghost small screen-only"
                 aria-label="Edit {face.name}"
                 data-tip="Edit"
-                on.click={@editing = id}
+                on.click={@open_form = :editing(id)}
               >
                 <Icon name={icons.pencil}/>
               </button>
@@ -50,16 +50,9 @@ pub view RoofSection(number: JobNumber, job: Job, kit: Kit) {
         </figure>
       }
     </div>
-    if @is_adding {
-      <FaceForm number={number} id={none} saved={none} on.close={@is_adding = false}/>
-    }
-    if @editing is some(id) {
-      <FaceForm
-        number={number}
-        id={id}
-        saved={job.design.faces.get(id)}
-        on.close={@editing = none}
-      />
+    if @open_form is some(open) {
+      saved = if open is :editing(id) { job.design.faces.get(id) } else { none }
+      <FaceForm number={number} id={open.id()} saved={saved} on.close={@open_form = none}/>
     }
   </section>
 }

@@ -44,9 +44,8 @@ pub view Tally(candidate: Candidate) {
 
 pub view SwapResults(swap: Swap, numbers: [JobNumber]) {
   live outcomes = swap.outcomes(state.book, numbers)
-  live workable = @outcomes
-    .filter(outcome => outcome.offered() is not none)
-    .map(outcome => outcome.number)
+  live workable =
+    @outcomes.filter(outcome => outcome.offered() is not none).map(outcome => outcome.number)
   live quantity = swap.quantity_for(@outcomes)
   live total = if state.book.panels.has(swap.to) {
     wording.panels(@quantity)

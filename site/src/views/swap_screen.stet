@@ -10,7 +10,7 @@ import ../rules/verdict { Leeway }
 import ../state
 import ../wording
 import ./job_list
-import ./kit_card { InverterOptions, PanelOptions }
+import ./product_options { InverterOptions, PanelOptions }
 import ./swap_results { SwapResults, Tally }
 
 // The product that's holding up a quote, or else one that a quote needs.
