@@ -1,9 +1,22 @@
 import json
-import test_tabs { css, open_tab }
+import test_tabs { css, open_tab, role }
 import ./rules/book { Book }
-import ./views/steps { open_with, sample_with_sold }
+import ./views/steps { on_card, open_with, sample_with_sold }
 
 with test_tabs
+
+test "the example in README.md runs as shown" {
+  tab = open_tab("/")
+  expect tab.is_visible("Banksia 440 is out of stock")
+  for label in ["See which survive a swap", "Wattle 435"] { tab.click(label) }
+  expect tab.texts(css(".pile h3 .end")) == ["2", "3", "1"]
+  expect on_card(tab, 4, "dd")[0] == "14 (A) → 7 (A) + 7 (B)"
+  expect on_card(tab, 4, ".why")[0].contains("over the inverter's 600 V limit")
+
+  for label in ["Swap job 4", role(:link, "Jobs"), "Pat O'Brien"] { tab.click(label) }
+  expect [1, 2].map(label => tab.value("Panels in string {label}")) == ["7", "7"]
+  expect tab.texts(css(".string .badge")) == ["Passes", "Passes"]
+}
 
 test "an unknown address leads back to the jobs" {
   tab = open_tab("/nowhere")
